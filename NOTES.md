@@ -1,0 +1,16 @@
+# Notes
+
+## Open questions about the spec
+- **What if the padding can't fit?** A thousand circles can't be 20 apart on a canvas of 100. Packing fails and says how much padding there is room for. It doesn't quietly use less.
+- **Is the padding exact?** Leaf areas, even gaps and a full canvas can't always all be exact, since a small change of scale can rearrange a group. The padding gives way, and only upward: the chart has one gap throughout, which is at least what was asked, and reports it.
+- **Who knows a label's size?** The package has no fonts, so the caller measures each label.
+
+## Rules that must always hold
+1. No two circles in the same group overlap, or come closer than the padding I asked for.
+2. Every circle stays inside its group's, with the padding to spare, and the whole chart is on my canvas.
+3. A leaf with twice the weight has twice the area, whichever groups the two are in.
+4. Every leaf with a positive weight has exactly one circle.
+5. I'm never offered a label that sticks out of its circle.
+6. Zooming to a group puts it in the middle of the canvas, as large as will fit.
+
+Rules about distances hold to within the tolerance that README.md states.
