@@ -16,6 +16,13 @@ pub fn Circle.gap_to(self, other: Circle) -> F64 {
   @center().distance_to(other.center()) - @radius - other.radius
 }
 
+pub fn Circle.overlaps(self, other: Circle) -> Bool {
+  dx = other.x - @x
+  dy = other.y - @y
+  apart = @radius + other.radius
+  dx * dx + dy * dy < apart * apart
+}
+
 // Returns the distance from a point to the far side of the circle.
 pub fn Circle.reach_from(self, point: Point) -> F64 { point.distance_to(@center()) + @radius }
 
