@@ -1,0 +1,152 @@
+// Packs one group's circles by growing a front, after Wang et al., "Visualization of large
+// hierarchical data by circle packing" (2006).
+//
+// The front is a ring of circles, each touching the next, that runs counterclockwise around all
+// that have been placed. A new circle is set against the two neighbors on it that are nearest to
+// the middle. If it would hit another part of the front, it's set against that part instead, and
+// the circles in between leave the front.
+
+import ./geometry { Circle, Point, touching_both }
+import ./grid { Grid }
+
+// These two are in units of the group's size, which is the radius of a circle with its whole area.
+//
+// Circles that overlap by less than the slack count as touching, since rounding leaves them so.
+const slack = 1e-13
+
+// A smaller circle is given this much room, so that it stays well clear of the slack.
+const least_radius = 1e-10
+
+// A link is two neighbors on the front, in counterclockwise order.
+type Link { from: Size, to: Size }
+type Neighbors { previous: Size, next: Size }
+type Candidate { link: Link, distance: F64 }
+
+type Front {
+  circles: List<Circle>,
+  // This has an item for each circle, which is none once it has left the front.
+  neighbors: List<Neighbors?>,
+  // A link stays in here after it has been broken, and is skipped when its turn comes.
+  candidates: Heap<Candidate>,
+  grid: Grid,
+  middle: Point,
+}
+
+// Returns a circle for each radius, in the same order, packed near the origin. Each touches
+// another, and none overlap.
+pub fn pack_siblings(radii: [F64]) -> List<Circle> {
+  if radii.size <= 1 {
+    return radii.map(radius => Circle { x: 0.0, y: 0.0, radius })
+  }
+
+  // Large circles go first, so that the small ones fill the notches between them.
+  var order = List.filled_by(radii.size, i => i)
+  order.sort_by(i => -radii[i])
+
+  // The lower limit is for radii whose squares are too small for a float.
+  unit = max(radii.sum(radius => radius * radius).sqrt(), 1e-150)
+  rooms = order.map(i => max(radii[i] / unit, least_radius))
+  var front = Front.new(rooms[0], rooms[1])
+  for room in rooms[2..] { front.grow(room) }
+
+  var packed = List.filled(radii.size, Circle { x: 0.0, y: 0.0, radius: 0.0 })
+  for turn, i in order {
+    placed = front.circles[turn]
+    packed[i] = Circle { x: placed.x * unit, y: placed.y * unit, radius: radii[i] }
+  }
+
+  packed
+}
+
+// Starts with two circles side by side.
+fn Front.new(first: F64, second: F64) -> Front {
+  // The middle is a quarter of the way from the first circle's center to the pair's center of mass.
+  // By trial, that packs mixed sizes tightly, and still makes a rosette of seven equal circles.
+  span = first + second
+  center_of_mass = span * second * second / (first * first + second * second)
+  middle = Point { x: center_of_mass / 4.0, y: 0.0 }
+
+  var front = Front { circles: [], neighbors: [], candidates: Heap(), grid: Grid.new(), middle }
+  front.add(Circle { x: 0.0, y: 0.0, radius: first }, Neighbors { previous: 1, next: 1 })
+  front.add(Circle { x: span, y: 0.0, radius: second }, Neighbors { previous: 0, next: 0 })
+  front.offer(Link { from: 0, to: 1 })
+  front.offer(Link { from: 1, to: 0 })
+  front
+}
+
+// Places one more circle, which mustn't be larger than any before it.
+fn Front.grow(edit self, radius: F64) {
+  var link = @take_nearest_link()
+  loop {
+    circle = touching_both(@circles[link.from], @circles[link.to], radius)
+    core = Circle { ..circle, radius: radius - slack }
+    if not @grid.has_overlap(core) { return @insert(circle, link) }
+    link = @widen(link, core) else @take_nearest_link()
+  }
+}
+
+fn Front.take_nearest_link(edit self) -> Link {
+  while @candidates.pop(is_nearer) is some(candidate) {
+    if @neighbors[candidate.link.from]?.next == candidate.link.to { return candidate.link }
+  }
+
+  panic("the outside of the front always has room")
+}
+
+// Moves one end of the link along the front, to the nearest circle that's in the way. Returns none
+// if the circle in the way isn't on the rest of the front, and so this link is no use.
+fn Front.widen(self, link: Link, blocked: Circle) -> Link? {
+  // Going by distance, and not by count, cuts off the short way around and keeps the long one.
+  var ahead = link.to, behind = link.from
+  var distance_ahead = @circles[ahead].radius, distance_behind = @circles[behind].radius
+  while @neighbors_of(ahead).next != behind {
+    if distance_ahead <= distance_behind {
+      ahead = @neighbors_of(ahead).next
+      if @circles[ahead].overlaps(blocked) { return Link { ..link, to: ahead } }
+      distance_ahead += @circles[ahead].radius
+    } else {
+      behind = @neighbors_of(behind).previous
+      if @circles[behind].overlaps(blocked) { return Link { ..link, from: behind } }
+      distance_behind += @circles[behind].radius
+    }
+  }
+
+  none
+}
+
+// Puts the circle on the front, in place of any that lie between the ends of the link.
+fn Front.insert(edit self, circle: Circle, link: Link) {
+  var covered = @neighbors_of(link.from).next
+  while covered != link.to {
+    next = @neighbors_of(covered).next
+    @neighbors[covered] = none
+    covered = next
+  }
+
+  added = @circles.size
+  @add(circle, Neighbors { previous: link.from, next: link.to })
+  @neighbors_of(link.from).next = added
+  @neighbors_of(link.to).previous = added
+  @offer(Link { from: link.from, to: added })
+  @offer(Link { from: added, to: link.to })
+}
+
+fn Front.add(edit self, circle: Circle, neighbors: Neighbors) {
+  @circles.push(circle)
+  @neighbors.push(neighbors)
+  @grid.add(circle)
+}
+
+// Ranks a link by how far from the middle its two circles touch.
+fn Front.offer(edit self, link: Link) {
+  (a, b) = (@circles[link.from], @circles[link.to])
+  share = a.radius / (a.radius + b.radius)
+  contact = Point { x: a.x + share * (b.x - a.x), y: a.y + share * (b.y - a.y) }
+  @candidates.push(Candidate { link, distance: @middle.distance_to(contact) }, is_nearer)
+}
+
+fn Front.neighbors_of(self, at: Size) -> edit Neighbors {
+  @neighbors[at] else panic("the front only leads to circles that are on it")
+}
+
+fn is_nearer(a: Candidate, b: Candidate) -> Bool { a.distance < b.distance }

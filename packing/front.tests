@@ -1,0 +1,62 @@
+import random
+import ./enclosure { enclose }
+
+type Mix = equal | uniform | long_tail | few_sizes | giants_and_specks | many_magnitudes
+
+fn radii_of(mix: Mix, count: Size, seed: u32) -> List<F64> {
+  var rng = random.new(seed)
+  giants = 1 + rng.below(6)
+  giant_radius = (30.0 * rng.float() * rng.float()).exp()
+  List.filled_by(count, i => match mix {
+    :equal => 1.0
+    :uniform => 1.0 - rng.float()
+    :long_tail => (1.0 / F64(i + 1)).sqrt()
+    :few_sizes => F64(1 + rng.below(3))
+    :giants_and_specks => if i < giants { giant_radius } else { 1.0 }
+    :many_magnitudes => (-40.0 * rng.float()).exp()
+  })
+}
+
+// Returns the share of the enclosing circle that's covered.
+fn density(radii: [F64]) -> F64 {
+  around = enclose(pack_siblings(radii))
+  radii.sum(radius => radius * radius) / (around.radius * around.radius)
+}
+
+expect pack_siblings([]).is_empty()
+expect pack_siblings([2.0]) == [Circle { x: 0.0, y: 0.0, radius: 2.0 }]
+
+test "no two circles overlap, and each touches two others" (mix: Mix, extra: u8, seed: u32) {
+  radii = radii_of(mix, 3 + Int(extra), seed)
+  circles = pack_siblings(radii)
+  expect circles.map(circle => circle.radius) == radii
+
+  size = enclose(circles).radius
+  for i, circle in circles {
+    expect circles[..i].all(other => other.gap_to(circle) >= -2e-13 * size)
+
+    // The count includes the circle itself.
+    expect circles.count(other => other.gap_to(circle) <= 3e-10 * size) >= 3
+  }
+}
+
+test "seven equal circles make a rosette" {
+  expect enclose(pack_siblings(List.filled(7, 1.0))).radius.is_near(3.0, 1e-12)
+}
+
+test "a large group is packed tightly" {
+  mix: Mix = each(:equal, :uniform, :long_tail, :few_sizes)
+  expect density(radii_of(mix, 1000, 1)) > 0.8
+}
+
+test "specks spread around a giant, and don't pile up beside it" {
+  radii = List.filled_by(301, i => if i == 0 { 100.0 } else { 1.0 })
+  expect enclose(pack_siblings(radii)).radius <= 102.001
+}
+
+test "radii that are zero, or too small to square, still get places of their own" {
+  circles = pack_siblings(List.filled(20, each(0.0, 1e-200)))
+  for i, circle in circles {
+    expect circles[..i].all(other => (other.x - circle.x).hypot(other.y - circle.y) > 2e-200)
+  }
+}
