@@ -2,6 +2,8 @@
 
 pub module
 
+import ./packing/geometry
+import ./packing/nesting { Arrangement }
 import ./tree as trees
 
 pub type Tree = trees.Tree
@@ -9,6 +11,81 @@ pub type TreeError = trees.TreeError
 pub type Node = trees.Node
 pub type Kind = trees.Kind
 pub type Id = trees.Id
+pub type Circle = geometry.Circle
 
 // The id of the group that every tree starts with.
 pub const root: Id = trees.root
+
+// The limits on a canvas's sides keep the squares of lengths well inside the range of a float.
+const shortest_side = 1e-30
+const longest_side = 1e30
+
+// A canvas runs from (0, 0) to (width, height), in any unit.
+pub data Canvas { width: F64, height: F64 }
+
+pub type Chart {
+  pub readonly canvas: Canvas,
+  // Each node's circle, indexed by its id, so a group comes before everything in it. It's none for
+  // a leaf of weight zero, and for a group with no positive leaf below it.
+  pub readonly circles: List<Circle?>,
+  // Every leaf's radius is this times the square root of its weight, which is what a legend needs.
+  pub readonly unit_radius: F64,
+}
+
+pub type PackError = bad_canvas(Canvas)
+
+PackError is Shown {
+  fn text(self) -> Text {
+    match self {
+      :bad_canvas(canvas) => {
+        size = "{canvas.width} by {canvas.height}"
+        "a canvas's sides have to be from {shortest_side} to {longest_side}, but it's {size}"
+      }
+    }
+  }
+}
+
+// Lays out the tree, with the root's circle in the middle of the canvas and as large as will fit.
+pub fn pack(tree: Tree, canvas: Canvas) -> Chart fails PackError {
+  if not canvas.is_valid() { fail :bad_canvas(canvas) }
+
+  has_weight = tree.has_weight_by_id()
+  if not has_weight[root] {
+    return Chart { canvas, circles: List.filled(tree.nodes.size, none), unit_radius: 0.0 }
+  }
+
+  scale_to_fit(tree, has_weight, nesting.arrange(tree), canvas)
+}
+
+fn scale_to_fit(tree: Tree, has_weight: [Bool], arrangement: Arrangement, canvas: Canvas) -> Chart {
+  factor = canvas.inner_radius() / arrangement.radius()
+  unit_radius = factor * arrangement.scale
+  var circles = List<Circle?>()
+  for id, node in tree.nodes {
+    circles.push(
+      if not has_weight[id] {
+        none
+      } else if node.parent is some(parent) {
+        outer = circles[parent] else panic("a group has weight if one of its members does")
+        inner = arrangement.circles[id]
+        radius = match node.kind {
+          :leaf(weight) => unit_radius * weight.sqrt()
+          :group => factor * inner.radius
+        }
+
+        Circle { x: outer.x + factor * inner.x, y: outer.y + factor * inner.y, radius }
+      } else {
+        Circle { x: canvas.width / 2.0, y: canvas.height / 2.0, radius: canvas.inner_radius() }
+      }
+    )
+  }
+
+  Chart { canvas, circles, unit_radius }
+}
+
+fn Canvas.is_valid(self) -> Bool {
+  shortest_side <= @width <= longest_side and shortest_side <= @height <= longest_side
+}
+
+// Returns the radius of the largest circle that fits.
+fn Canvas.inner_radius(self) -> F64 { min(@width, @height) / 2.0 }

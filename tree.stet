@@ -78,3 +78,12 @@ internal fn Tree.has_weight_by_id(self) -> List<Bool> {
 
   has_weight
 }
+
+internal fn Tree.heaviest_weight(self) -> F64 {
+  var heaviest = 0.0
+  for node in @nodes {
+    if node.kind is :leaf(weight) { heaviest = max(heaviest, weight) }
+  }
+
+  heaviest
+}

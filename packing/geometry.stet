@@ -3,20 +3,20 @@
 pub data Point { x: F64, y: F64 }
 pub data Circle { x: F64, y: F64, radius: F64 }
 
-pub fn Point.distance_to(self, other: Point) -> F64 {
+internal fn Point.distance_to(self, other: Point) -> F64 {
   dx = other.x - @x
   dy = other.y - @y
   (dx * dx + dy * dy).sqrt()
 }
 
-pub fn Circle.center(self) -> Point { Point { x: @x, y: @y } }
+internal fn Circle.center(self) -> Point { Point { x: @x, y: @y } }
 
 // Returns the distance between the two rims, which is negative if the circles overlap.
-pub fn Circle.gap_to(self, other: Circle) -> F64 {
+internal fn Circle.gap_to(self, other: Circle) -> F64 {
   @center().distance_to(other.center()) - @radius - other.radius
 }
 
-pub fn Circle.overlaps(self, other: Circle) -> Bool {
+internal fn Circle.overlaps(self, other: Circle) -> Bool {
   dx = other.x - @x
   dy = other.y - @y
   apart = @radius + other.radius
@@ -24,7 +24,7 @@ pub fn Circle.overlaps(self, other: Circle) -> Bool {
 }
 
 // Returns the distance from a point to the far side of the circle.
-pub fn Circle.reach_from(self, point: Point) -> F64 { point.distance_to(@center()) + @radius }
+internal fn Circle.reach_from(self, point: Point) -> F64 { point.distance_to(@center()) + @radius }
 
 // Returns the circle of this radius that touches both a and b. Of the two such circles, it's the
 // one to the right of the line from a to b, when y points up. The gap between a and b mustn't be

@@ -1,0 +1,43 @@
+// Trees for the tests to pack.
+
+import circles { Id, Tree, root }
+import random
+
+pub type Shape = flat | bushy | deep
+pub type Weights = equal | uniform | long_tail | some_zero | many_magnitudes
+
+pub data Sample { shape: Shape, weights: Weights, extra_nodes: u8, seed: u32 }
+
+// The tree always has a positive leaf, and may have empty groups.
+pub fn Sample.tree(self) -> Tree {
+  var rng = random.new(@seed), tree = Tree.new("root"), groups: List<Id> = [root]
+  for _ in 0..@extra_nodes / 2 {
+    parent = groups[
+      rng.between(if @shape is :deep { max(groups.size - 2, 0) } else { 0 }, groups.size - 1)
+    ]
+    if @shape is not :flat and rng.chance(0.25) {
+      groups.push(tree.add_group(parent, "group"))
+    } else {
+      tree.add_leaf(parent, "leaf", draw(@weights, edit rng))
+    }
+  }
+
+  tree.add_leaf(groups[rng.below(groups.size)], "last", 1.0)
+  tree
+}
+
+fn draw(weights: Weights, edit rng: random.Rng) -> F64 {
+  match weights {
+    :equal => 1.0
+    :uniform => rng.float()
+    :long_tail => (2.0 * rng.normal()).exp()
+    :some_zero => F64(rng.below(3))
+    :many_magnitudes => (40.0 * rng.normal()).exp()
+  }
+}
+
+pub fn flat_tree(weights: [F64]) -> Tree {
+  var tree = Tree.new("root")
+  for weight in weights { tree.add_leaf(root, "leaf", weight) }
+  tree
+}
