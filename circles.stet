@@ -30,9 +30,11 @@ pub type Chart {
   pub readonly circles: List<Circle?>,
   // Every leaf's radius is this times the square root of its weight, which is what a legend needs.
   pub readonly unit_radius: F64,
+  // The gap throughout the chart, which is the padding that was asked for or a little more.
+  pub readonly padding: F64,
 }
 
-pub type PackError = bad_canvas(Canvas)
+pub type PackError = bad_canvas(Canvas) | bad_padding(F64) | too_crowded(most_padding: F64)
 
 PackError is Shown {
   fn text(self) -> Text {
@@ -41,20 +43,27 @@ PackError is Shown {
         size = "{canvas.width} by {canvas.height}"
         "a canvas's sides have to be from {shortest_side} to {longest_side}, but it's {size}"
       }
+      :bad_padding(padding) => "padding has to be finite and not negative, but it's {padding}"
+      :too_crowded(most) => "this tree only has room on this canvas for padding up to {most}"
     }
   }
 }
 
 // Lays out the tree, with the root's circle in the middle of the canvas and as large as will fit.
-pub fn pack(tree: Tree, canvas: Canvas) -> Chart fails PackError {
+// The padding is the gap between neighbors, and inside each group's rim, in the canvas's units.
+pub fn pack(tree: Tree, canvas: Canvas, padding: F64 = 0.0) -> Chart fails PackError {
   if not canvas.is_valid() { fail :bad_canvas(canvas) }
+  if not (padding.is_finite() and padding >= 0.0) { fail :bad_padding(padding) }
 
   has_weight = tree.has_weight_by_id()
   if not has_weight[root] {
-    return Chart { canvas, circles: List.filled(tree.nodes.size, none), unit_radius: 0.0 }
+    return Chart { canvas, circles: List.filled(tree.nodes.size, none), unit_radius: 0.0, padding }
   }
 
-  scale_to_fit(tree, has_weight, nesting.arrange(tree), canvas)
+  arrangement = nesting.arrange(tree, padding, canvas.inner_radius())
+  chart = scale_to_fit(tree, has_weight, arrangement, canvas)
+  if not chart.padding >= padding { fail :too_crowded(chart.padding) }
+  chart
 }
 
 fn scale_to_fit(tree: Tree, has_weight: [Bool], arrangement: Arrangement, canvas: Canvas) -> Chart {
@@ -80,7 +89,7 @@ fn scale_to_fit(tree: Tree, has_weight: [Bool], arrangement: Arrangement, canvas
     )
   }
 
-  Chart { canvas, circles, unit_radius }
+  Chart { canvas, circles, unit_radius, padding: arrangement.padding_at(canvas.inner_radius()) }
 }
 
 fn Canvas.is_valid(self) -> Bool {

@@ -79,11 +79,6 @@ internal fn Tree.has_weight_by_id(self) -> List<Bool> {
   has_weight
 }
 
-internal fn Tree.heaviest_weight(self) -> F64 {
-  var heaviest = 0.0
-  for node in @nodes {
-    if node.kind is :leaf(weight) { heaviest = max(heaviest, weight) }
-  }
-
-  heaviest
+internal fn Tree.leaf_weights(self) -> List<F64> {
+  @nodes.filter_map(node => if node.kind is :leaf(weight) { weight } else { none })
 }

@@ -5,10 +5,22 @@ import ./enclosure { enclose }
 import ./front { pack_siblings }
 import ./geometry { Circle }
 
+// The heaviest leaf isn't made smaller than this share of the gap, to find room for the padding.
+const least_leaf_radius = 1e-6
+
+// The root isn't made more gaps wide than this, so that a tiny padding can't overflow a float.
+const most_root_radius = 1e50
+
+// The search for a scale stops when it's within this share of its target, or out of attempts.
+const close_enough = 0.001
+const max_attempts = 24
+
 // The lengths here are in units of their own, and only their proportions matter.
 pub data Arrangement {
   // A leaf's radius is this times the square root of its weight.
   scale: F64,
+  // The distance between neighbors, and from a group's rim to its outermost members.
+  gap: F64,
   // These are indexed by id. Each center is measured from the center of the node's parent. A node
   // with no weight has a placeholder.
   circles: List<Circle>,
@@ -16,10 +28,54 @@ pub data Arrangement {
 
 pub fn Arrangement.radius(self) -> F64 { @circles[root].radius }
 
-// The tree has to have a positive leaf.
-pub fn arrange(tree: Tree) -> Arrangement {
-  // The heaviest leaf gets a radius of 1, so no weight is too large to work with.
-  arrange_at(tree, members_by_id(tree), 1.0 / tree.heaviest_weight().sqrt())
+// Returns the size of the gap once the root has been scaled to this radius.
+pub fn Arrangement.padding_at(self, radius: F64) -> F64 { @gap * radius / @radius() }
+
+// Returns an arrangement that has this padding, or a little more, when its root is scaled to this
+// radius. If there isn't room for that, it returns the one with the most padding. The tree has to
+// have a positive leaf.
+pub fn arrange(tree: Tree, padding: F64, radius: F64) -> Arrangement {
+  members = members_by_id(tree)
+
+  // At this scale the heaviest leaf has a radius of 1, so no weight is too large to work with.
+  weights = tree.leaf_weights()
+  heaviest = weights.max() else panic("the tree has a positive leaf")
+  base_scale = 1.0 / heaviest.sqrt()
+  if padding == 0.0 { return arrange_at(tree, members, base_scale, 0.0) }
+
+  // Scaling a chart scales its gaps too, so the padding can't be known before the packing is. This
+  // fixes the gap at 1, and searches for the scale of leaves that gives the root the right radius.
+  var best = arrange_at(tree, members, least_leaf_radius * base_scale, 1.0)
+  if best.padding_at(radius) < padding { return best }
+
+  bare_radius = best.radius()
+  target = min(radius / padding, most_root_radius)
+  growth = (target - bare_radius) * (1.0 - close_enough / 2.0)
+
+  // At the high end, the leaves alone would cover all of the root's area.
+  var low = best.scale
+  var high = target * base_scale / weights.sum(weight => weight / heaviest).sqrt()
+  var scale = high * growth / target
+  for _ in 0..max_attempts {
+    if not low < scale < high { scale = (low + high) / 2.0 }
+    attempt = arrange_at(tree, members, scale, 1.0)
+    reached = attempt.radius()
+    if attempt.padding_at(radius) >= padding {
+      best = attempt
+      low = scale
+      if reached >= target * (1.0 - close_enough) { break }
+    } else {
+      high = scale
+    }
+
+    // The radius jumps wherever a group is rearranged, so it may never come close to the target.
+    if low >= high * (1.0 - close_enough) { break }
+
+    // Apart from those jumps, it grows almost in proportion to the scale.
+    scale *= growth / (reached - bare_radius)
+  }
+
+  best
 }
 
 // Returns, for each node, its children that have weight.
@@ -33,7 +89,7 @@ fn members_by_id(tree: Tree) -> List<List<Id>> {
   members
 }
 
-fn arrange_at(tree: Tree, members: [List<Id>], scale: F64) -> Arrangement {
+fn arrange_at(tree: Tree, members: [List<Id>], scale: F64, gap: F64) -> Arrangement {
   var circles = List.filled(tree.nodes.size, Circle { x: 0.0, y: 0.0, radius: 0.0 })
 
   // Children come after their parents, so going backward sizes them first.
@@ -41,22 +97,23 @@ fn arrange_at(tree: Tree, members: [List<Id>], scale: F64) -> Arrangement {
     match node.kind {
       :leaf(weight) => circles[id].radius = scale * weight.sqrt()
       :group => if not members[id].is_empty() {
-        circles[id].radius = pack_group(edit circles, members[id])
+        circles[id].radius = pack_group(edit circles, members[id], gap)
       }
     }
   }
 
-  Arrangement { scale, circles }
+  Arrangement { scale, gap, circles }
 }
 
 // Sets the members' centers, and returns the radius of their group.
-fn pack_group(edit circles: [Circle], members: [Id]) -> F64 {
-  packed = pack_siblings(members.map(id => circles[id].radius))
+fn pack_group(edit circles: [Circle], members: [Id], gap: F64) -> F64 {
+  // Each member brings half of the gap, and the group's rim brings the other half.
+  packed = pack_siblings(members.map(id => circles[id].radius + gap / 2.0))
   around = enclose(packed)
   for i, id in members {
     circles[id].x = packed[i].x - around.x
     circles[id].y = packed[i].y - around.y
   }
 
-  around.radius
+  around.radius + gap / 2.0
 }

@@ -37,17 +37,25 @@ pub fn expect_rules(tree: Tree, chart: Chart) {
     == Circle { x: width / 2.0, y: height / 2.0, radius: min(width, height) / 2.0 }
 }
 
-// Nothing overlaps or sticks out, and the group is no larger than its members need.
+// Every member keeps the padding from the others and from the rim. The padding is even, too: each
+// member is just that far from a neighbor, and the rim is just that far from a member.
 fn expect_packed(group: Circle, members: [Circle], chart: Chart) {
+  least = chart.padding - tolerance(chart)
   for i, a in members {
-    for b in members[..i] {
-      expect distance(a, b) - a.radius - b.radius >= -tolerance(chart)
+    var nearest = F64.infinity()
+    for j, b in members {
+      if j != i { nearest = min(nearest, distance(a, b) - a.radius - b.radius) }
     }
+
+    expect nearest >= least
+
+    // A speck is given the room of a circle whose radius is 1e-10 of its group's.
+    expect members.size == 1 or nearest <= chart.padding + tolerance(chart) + 2e-10 * group.radius
   }
 
   margins = members.map(member => group.radius - distance(group, member) - member.radius)
-  expect margins.all(margin => margin >= -tolerance(chart))
-  expect margins.any(margin => margin <= tolerance(chart))
+  expect margins.all(margin => margin >= least)
+  expect margins.any(margin => margin <= chart.padding + tolerance(chart))
 }
 
 fn expect_proportional(tree: Tree, chart: Chart) {
