@@ -20,6 +20,9 @@ pub const root: Id = trees.root
 const shortest_side = 1e-30
 const longest_side = 1e30
 
+// Past this magnification, the rounding in a circle's center would move it by whole pixels.
+pub const max_zoom = 1e12
+
 // A canvas runs from (0, 0) to (width, height), in any unit.
 pub data Canvas { width: F64, height: F64 }
 
@@ -90,6 +93,33 @@ fn scale_to_fit(tree: Tree, has_weight: [Bool], arrangement: Arrangement, canvas
   }
 
   Chart { canvas, circles, unit_radius, padding: arrangement.padding_at(canvas.inner_radius()) }
+}
+
+// Maps a point (x, y) of a chart to (scale * x + shift_x, scale * y + shift_y) on its canvas. In
+// SVG that's "translate(shift_x shift_y) scale(scale)". `View {}` shows the whole chart.
+pub data View { scale: F64 = 1.0, shift_x: F64 = 0.0, shift_y: F64 = 0.0 }
+
+// Returns where one of a chart's circles appears in this view.
+pub fn View.apply(self, circle: Circle) -> Circle {
+  Circle {
+    x: @scale * circle.x + @shift_x,
+    y: @scale * circle.y + @shift_y,
+    radius: @scale * circle.radius,
+  }
+}
+
+// Returns the view that puts a node's circle in the middle of the canvas, as large as will fit, or
+// none if it has no circle. It magnifies by at most `max_zoom`.
+pub fn Chart.zoom_to(self, id: Id) -> View? {
+  claim (result is not none) == (id < @circles.size and @circles[id] is not none)
+
+  focus = try (try @circles.get(id))
+  scale = min(@canvas.inner_radius() / focus.radius, max_zoom)
+  View {
+    scale,
+    shift_x: @canvas.width / 2.0 - scale * focus.x,
+    shift_y: @canvas.height / 2.0 - scale * focus.y,
+  }
 }
 
 fn Canvas.is_valid(self) -> Bool {
