@@ -122,6 +122,49 @@ pub fn Chart.zoom_to(self, id: Id) -> View? {
   }
 }
 
+// The size of a label's text as it will be drawn, in the canvas's units. It doesn't grow with a
+// zoom.
+pub data LabelSize { width: F64, height: F64 } where width >= 0.0 and height >= 0.0
+
+// A label that has room. Its box is centered at (x, y) on the canvas.
+pub data Label { id: Id, x: F64, y: F64, size: LabelSize }
+
+// Returns the labels that have room in this view, in the order of their ids. `measure` is asked
+// about each node that has a circle, and returns none for one that shouldn't have a label.
+//
+// A group's label lies over its members, so label either the leaves or one level of groups.
+pub fn Chart.labels(self, view: View, measure: fn(Id) -> LabelSize?) -> List<Label> {
+  var labels = List<Label>()
+  for id, circle in @circles {
+    if circle is not none and measure(id) is some(size) and @label(id, view, size) is some(label) {
+      labels.push(label)
+    }
+  }
+
+  labels
+}
+
+// Returns a label at the center of a node's circle, if its whole box is inside that circle and on
+// the canvas in this view.
+pub fn Chart.label(self, id: Id, view: View, size: LabelSize) -> Label? {
+  circle = view.apply(try (try @circles.get(id)))
+  label = Label { id, x: circle.x, y: circle.y, size }
+  if size.fits_in(circle.radius) and @canvas.holds(label) { label } else { none }
+}
+
+// A centered box fits if its diagonal is no longer than the circle's diameter.
+fn LabelSize.fits_in(self, radius: F64) -> Bool {
+  (@width * @width + @height * @height).sqrt() <= 2.0 * radius
+}
+
+fn Canvas.holds(self, label: Label) -> Bool {
+  (half_width, half_height) = (label.size.width / 2.0, label.size.height / 2.0)
+  label.x - half_width >= 0.0
+    and label.x + half_width <= @width
+    and label.y - half_height >= 0.0
+    and label.y + half_height <= @height
+}
+
 fn Canvas.is_valid(self) -> Bool {
   shortest_side <= @width <= longest_side and shortest_side <= @height <= longest_side
 }
