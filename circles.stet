@@ -55,6 +55,31 @@ PackError is Shown {
 // Lays out the tree, with the root's circle in the middle of the canvas and as large as will fit.
 // The padding is the gap between neighbors, and inside each group's rim, in the canvas's units.
 pub fn pack(tree: Tree, canvas: Canvas, padding: F64 = 0.0) -> Chart fails PackError {
+  // Every positive leaf has exactly one circle, and no other leaf has one.
+  claim if succeeds { result.circles.size == tree.nodes.size }
+  claim if succeeds {
+    every id, node in tree.nodes {
+      if node.kind is :leaf(weight) { (result.circles[id] is not none) == (weight > 0.0) }
+    }
+  }
+
+  // All of the leaves share one scale.
+  claim if succeeds {
+    every id, slot in result.circles { is_to_scale(slot, tree.nodes[id], result.unit_radius) }
+  }
+
+  // The group around a circle has a circle too.
+  claim if succeeds {
+    every id, node in tree.nodes {
+      if result.circles[id] is not none and node.parent is some(parent) {
+        result.circles[parent] is not none
+      }
+    }
+  }
+
+  // Only padding can make a tree too crowded.
+  claim if canvas.is_valid() and padding == 0.0 { succeeds }
+
   if not canvas.is_valid() { fail :bad_canvas(canvas) }
   if not (padding.is_finite() and padding >= 0.0) { fail :bad_padding(padding) }
 
@@ -65,15 +90,25 @@ pub fn pack(tree: Tree, canvas: Canvas, padding: F64 = 0.0) -> Chart fails PackE
 
   arrangement = nesting.arrange(tree, padding, canvas.inner_radius())
   chart = scale_to_fit(tree, has_weight, arrangement, canvas)
-  if not chart.padding >= padding { fail :too_crowded(chart.padding) }
+  if chart.padding < padding { fail :too_crowded(chart.padding) }
   chart
 }
 
 fn scale_to_fit(tree: Tree, has_weight: [Bool], arrangement: Arrangement, canvas: Canvas) -> Chart {
+  proved require has_weight.size == tree.nodes.size
+  claim result.circles.size == tree.nodes.size
+  claim every id, slot in result.circles { (slot is not none) == has_weight[id] }
+  claim every id, slot in result.circles { is_to_scale(slot, tree.nodes[id], result.unit_radius) }
+  claim identical(result.padding, arrangement.padding_at(canvas.inner_radius()))
+
   factor = canvas.inner_radius() / arrangement.radius()
   unit_radius = factor * arrangement.scale
   var circles = List<Circle?>()
   for id, node in tree.nodes {
+    invariant circles.size == id
+    invariant every at, slot in circles { (slot is not none) == has_weight[at] }
+    invariant every at, slot in circles { is_to_scale(slot, tree.nodes[at], unit_radius) }
+
     circles.push(
       if not has_weight[id] {
         none
@@ -134,8 +169,12 @@ pub data Label { id: Id, x: F64, y: F64, size: LabelSize }
 //
 // A group's label lies over its members, so label either the leaves or one level of groups.
 pub fn Chart.labels(self, view: View, measure: fn(Id) -> LabelSize?) -> List<Label> {
+  claim every label in result { @has_room(view, label) }
+
   var labels = List<Label>()
   for id, circle in @circles {
+    invariant every label in labels { @has_room(view, label) }
+
     if circle is not none and measure(id) is some(size) and @label(id, view, size) is some(label) {
       labels.push(label)
     }
@@ -147,6 +186,10 @@ pub fn Chart.labels(self, view: View, measure: fn(Id) -> LabelSize?) -> List<Lab
 // Returns a label at the center of a node's circle, if its whole box is inside that circle and on
 // the canvas in this view.
 pub fn Chart.label(self, id: Id, view: View, size: LabelSize) -> Label? {
+  claim if result is some(label) {
+    label.id == id and identical(label.size, size) and @has_room(view, label)
+  }
+
   circle = view.apply(try (try @circles.get(id)))
   label = Label { id, x: circle.x, y: circle.y, size }
   if size.fits_in(circle.radius) and @canvas.holds(label) { label } else { none }
@@ -171,3 +214,22 @@ fn Canvas.is_valid(self) -> Bool {
 
 // Returns the radius of the largest circle that fits.
 fn Canvas.inner_radius(self) -> F64 { min(@width, @height) / 2.0 }
+
+internal spec fn is_to_scale(slot: Circle?, node: Node, unit_radius: F64) -> Bool {
+  if slot is some(circle) and node.kind is :leaf(weight) {
+    identical(circle.radius, unit_radius * weight.sqrt())
+  } else {
+    true
+  }
+}
+
+// The label is centered in its node's circle, and its corners are no farther out than the rim.
+pub spec fn Chart.has_room(self, view: View, label: Label) -> Bool {
+  label.id < @circles.size and @circles[label.id] is some(circle) and {
+    shown = view.apply(circle)
+    (width, height) = (label.size.width, label.size.height)
+    label.x == shown.x
+      and label.y == shown.y
+      and (width * width + height * height).sqrt() <= 2.0 * shown.radius
+  }
+}

@@ -71,8 +71,32 @@ fn Tree.has_group(self, id: Id) -> Bool { id < @nodes.size and @nodes[id].kind i
 
 // Says, for each node, whether it's a positive leaf or has one somewhere below it.
 internal fn Tree.has_weight_by_id(self) -> List<Bool> {
+  claim result.size == @nodes.size
+  claim every id, node in @nodes {
+    if node.kind is :leaf(weight) { result[id] == (weight > 0.0) }
+  }
+
+  claim every id, node in @nodes {
+    if result[id] and node.parent is some(parent) { result[parent] }
+  }
+
+  claim every id in 0..result.size {
+    if result[id] { result[root] }
+  } by {
+    reaches_root(self, result, id)
+  }
+
   var has_weight = @nodes.map(node => node.kind is :leaf(weight) and weight > 0.0)
   for id, node in reverse @nodes {
+    invariant has_weight.size == @nodes.size
+    invariant every at, each_node in @nodes {
+      if each_node.kind is :leaf(weight) { has_weight[at] == (weight > 0.0) }
+    }
+
+    invariant every done in id..@nodes.size {
+      if has_weight[done] and @nodes[done].parent is some(parent) { has_weight[parent] }
+    }
+
     if has_weight[id] and node.parent is some(parent) { has_weight[parent] = true }
   }
 
@@ -81,4 +105,17 @@ internal fn Tree.has_weight_by_id(self) -> List<Bool> {
 
 internal fn Tree.leaf_weights(self) -> List<F64> {
   @nodes.filter_map(node => if node.kind is :leaf(weight) { weight } else { none })
+}
+
+// A mark that every node passes to its parent ends up on the root.
+proof fn reaches_root(tree: Tree, marks: [Bool], id: Id) {
+  require marks.size == tree.nodes.size, id < marks.size
+  require every at, node in tree.nodes {
+    if marks[at] and node.parent is some(parent) { marks[parent] }
+  }
+
+  claim if marks[id] { marks[root] }
+  decreases id
+
+  if id > 0 and tree.nodes[id].parent is some(parent) { reaches_root(tree, marks, parent) }
 }

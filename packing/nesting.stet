@@ -29,12 +29,18 @@ pub data Arrangement {
 pub fn Arrangement.radius(self) -> F64 { @circles[root].radius }
 
 // Returns the size of the gap once the root has been scaled to this radius.
-pub fn Arrangement.padding_at(self, radius: F64) -> F64 { @gap * radius / @radius() }
+pub fn Arrangement.padding_at(self, radius: F64) -> F64 {
+  claim if @gap == 0.0 { not result < 0.0 }
+
+  @gap * radius / @radius()
+}
 
 // Returns an arrangement that has this padding, or a little more, when its root is scaled to this
 // radius. If there isn't room for that, it returns the one with the most padding. The tree has to
 // have a positive leaf.
 pub fn arrange(tree: Tree, padding: F64, radius: F64) -> Arrangement {
+  claim if padding == 0.0 { result.gap == 0.0 }
+
   members = members_by_id(tree)
 
   // At this scale the heaviest leaf has a radius of 1, so no weight is too large to work with.
