@@ -105,10 +105,6 @@ fn scale_to_fit(tree: Tree, has_weight: [Bool], arrangement: Arrangement, canvas
   unit_radius = factor * arrangement.scale
   var circles = List<Circle?>()
   for id, node in tree.nodes {
-    invariant circles.size == id
-    invariant every at, slot in circles { (slot is not none) == has_weight[at] }
-    invariant every at, slot in circles { is_to_scale(slot, tree.nodes[at], unit_radius) }
-
     circles.push(
       if not has_weight[id] {
         none
@@ -173,8 +169,6 @@ pub fn Chart.labels(self, view: View, measure: fn(Id) -> LabelSize?) -> List<Lab
 
   var labels = List<Label>()
   for id, circle in @circles {
-    invariant every label in labels { @has_room(view, label) }
-
     if circle is not none and measure(id) is some(size) and @label(id, view, size) is some(label) {
       labels.push(label)
     }

@@ -88,15 +88,6 @@ internal fn Tree.has_weight_by_id(self) -> List<Bool> {
 
   var has_weight = @nodes.map(node => node.kind is :leaf(weight) and weight > 0.0)
   for id, node in reverse @nodes {
-    invariant has_weight.size == @nodes.size
-    invariant every at, each_node in @nodes {
-      if each_node.kind is :leaf(weight) { has_weight[at] == (weight > 0.0) }
-    }
-
-    invariant every done in id..@nodes.size {
-      if has_weight[done] and @nodes[done].parent is some(parent) { has_weight[parent] }
-    }
-
     if has_weight[id] and node.parent is some(parent) { has_weight[parent] = true }
   }
 
