@@ -14,3 +14,11 @@
 6. Zooming to a group puts it in the middle of the canvas, as large as will fit.
 
 Rules about distances hold to within the tolerance that README.md states.
+
+## Other rules that a user would notice
+- The same tree, canvas and padding always give the same chart. Siblings of equal size are placed in the order they were added.
+- A tree with no positive leaf packs to a chart with no circles, whatever its padding, and has no view to zoom to.
+- With no padding, a group with one member has the same circle as that member.
+- A circle with less than 1e-10 of its group's radius is given up to that much room, so its gaps are wider by as much.
+- A leaf that's over 1e500 times lighter than the heaviest still has a circle, but its radius may round to zero.
+- A label whose corners just touch the rim fits. A `LabelSize` that's negative or not a number is the caller's bug, and panics.
