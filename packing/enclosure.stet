@@ -1,6 +1,5 @@
 // Finds the smallest circle around a set of circles.
 
-import arrays
 import ./geometry { Circle, Point }
 
 // The search stops once nothing sticks out by more than this share of the radius.
@@ -84,7 +83,9 @@ fn centers_of_three(a: Circle, b: Circle, c: Circle) -> [Point; 2] {
   constant = x0 * x0 + y0 * y0
   root = max(half_linear * half_linear - square * constant, 0.0).sqrt()
   pivot = -(half_linear + root.copysign(half_linear))
-  arrays.map([pivot / square, constant / pivot], t => {
-    Point { x: a.x + x0 + t * x1, y: a.y + y0 + t * y1 }
-  })
+  (first, second) = (pivot / square, constant / pivot)
+  [
+    Point { x: a.x + x0 + first * x1, y: a.y + y0 + first * y1 },
+    Point { x: a.x + x0 + second * x1, y: a.y + y0 + second * y1 },
+  ]
 }
