@@ -1,4 +1,6 @@
-import circles { Canvas, Circle, Label, LabelSize, View, root }
+import circles { Canvas, Circle, Id, Label, LabelSize, View, root }
+import sim
+import tasks
 import ./samples { Sample, flat_tree }
 
 const canvas = Canvas { width: 800.0, height: 600.0 }
@@ -36,6 +38,27 @@ test "a node has no label if it has no circle, or the caller gives it none" {
   labels = chart.labels(View {}, id => if id == root { none } else { box(0.0, 0.0) })
   expect labels.map(label => label.id) == [1]
   expect chart.label(each(2, 3), View {}, box(0.0, 0.0)) is none
+}
+
+test "the caller is asked to measure each node that has a circle, once, and no other" {
+  var tree = flat_tree([1.0, 0.0])
+  tree.add_leaf(tree.add_group(root, "weightless"), "leaf", 0.0)
+  tree.add_leaf(root, "leaf", 2.0)
+
+  var asked = List<Id>()
+  _ = circles.pack(tree, canvas).labels(View {}, id => {
+    asked.push(id)
+    box(1.0, 1.0)
+  })
+
+  expect asked == [0, 1, 5]
+}
+
+test "a size that's negative or not a number can't be made" {
+  sim.allow_panics(2)
+  length = each(-1e-300, F64.nan())
+  expect tasks.isolated(() => box(length, 1.0)) fails tasks.StopReport(_)
+  expect tasks.isolated(() => box(1.0, length)) fails tasks.StopReport(_)
 }
 
 fn corners_fit(circle: Circle, size: LabelSize) -> Bool {

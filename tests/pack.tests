@@ -1,5 +1,5 @@
-import circles { Canvas, Circle, Tree, root }
-import ./rules { circle_of, expect_rules }
+import circles { Canvas, Chart, Circle, Id, Tree, root }
+import ./rules { children, circle_of, expect_rules, tolerance }
 import ./samples { Sample, flat_tree }
 
 const canvas = Canvas { width: 800.0, height: 600.0 }
@@ -22,6 +22,55 @@ test "any tree's chart keeps the rules" (sample: Sample) {
 test "a tree with no weight has no circles" {
   expect circles.pack(Tree.new("root"), canvas).circles == [none]
   expect circles.pack(flat_tree([0.0, -0.0]), canvas).circles == [none, none, none]
+}
+
+test "a tree with no weight packs with any padding, and has no view" {
+  var tree = flat_tree([0.0])
+  tree.add_group(root, "empty")
+  padding = each(0.0, 4.0, 300.0, F64.max_value())
+  chart = circles.pack(tree, canvas, padding)
+  expect chart.circles == [none, none, none] and chart.padding == padding
+  expect chart.zoom_to(root) is none
+}
+
+test "of two equal siblings, the first one added is on the left" {
+  var tree = Tree.new("root")
+  for _ in 0..2 {
+    parent = if each(true, false) { tree.add_group(root, "group") } else { root }
+    tree.add_leaf(parent, "leaf", 1.0)
+  }
+
+  last = tree.nodes.size - 1
+  chart = circles.pack(tree, canvas)
+  expect (circle_of(chart, 1).x, circle_of(chart, last).x) == (250.0, 550.0)
+}
+
+// Returns how far a leaf is from leaf 1, across and down, in units of that leaf's radius.
+fn offset(chart: Chart, id: Id) -> (F64, F64) {
+  (first, circle) = (circle_of(chart, 1), circle_of(chart, id))
+  ((circle.x - first.x) / first.radius, (circle.y - first.y) / first.radius)
+}
+
+test "equal siblings are placed in the order they were added, so later ones don't move them" {
+  // Each adds up to the same weight, so that the packing rounds in the same way.
+  count = each(4, 16, 36)
+  few = circles.pack(flat_tree(List.filled(count, 4.0) + List.filled(16, 1.0)), canvas)
+  many = circles.pack(flat_tree(List.filled(count + 4, 4.0)), canvas)
+  for id in 1..=count {
+    ((x, y), (other_x, other_y)) = (offset(few, id), offset(many, id))
+    expect (x - other_x).hypot(y - other_y) <= 1e-12
+  }
+}
+
+test "with no padding, a group's only member has the group's circle" (sample: Sample) {
+  tree = sample.tree()
+  chart = circles.pack(tree, canvas)
+  for id, slot in chart.circles {
+    group = slot else continue
+    [only] = children(tree, id).filter_map(child => chart.circles[child]) else continue
+    expect (only.x - group.x).hypot(only.y - group.y) <= tolerance(chart)
+    expect (only.radius - group.radius).abs() <= tolerance(chart)
+  }
 }
 
 test "the rules hold at the limits of weights and canvases" {

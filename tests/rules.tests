@@ -10,7 +10,7 @@ pub fn circle_of(chart: Chart, id: Id) -> Circle { chart.circles[id] else panic(
 
 fn distance(a: Circle, b: Circle) -> F64 { (a.x - b.x).hypot(a.y - b.y) }
 
-fn children(tree: Tree, id: Id) -> List<Id> {
+pub fn children(tree: Tree, id: Id) -> List<Id> {
   List.filled_by(tree.nodes.size, i => Size(i)).filter(child => tree.nodes[child].parent == id)
 }
 
@@ -67,4 +67,5 @@ fn expect_proportional(tree: Tree, chart: Chart) {
   }
 
   expect ratios.all(ratio => (ratio / ratios[0] - 1.0).abs() <= 1e-15)
+  expect (chart.unit_radius / ratios[0] - 1.0).abs() <= 1e-15
 }

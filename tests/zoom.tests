@@ -38,6 +38,14 @@ test "a circle too small to place exactly is magnified as far as is useful" {
   expect view.scale == max_zoom and (shown.x - 400.0).hypot(shown.y - 300.0) < 1.0
 }
 
+test "a circle that needs up to 1e12 times magnification gets it, and no circle gets more" {
+  // A leaf of weight 1 all but fills the canvas, so the others need 5e11 and 2e12 times.
+  chart = circles.pack(flat_tree([1.0, 4e-24, 0.25e-24]), canvas)
+  view = chart.zoom_to(2) else panic("the leaf has a circle")
+  expect (view.apply(circle_of(chart, 2)).radius - 300.0).abs() <= tolerance(chart)
+  expect chart.zoom_to(3)?.scale == 1e12 and max_zoom == 1e12
+}
+
 test "there's no view of a node that has no circle" {
   chart = circles.pack(flat_tree([1.0, 0.0]), canvas)
   expect chart.zoom_to(2) is none and chart.zoom_to(3) is none
