@@ -116,7 +116,10 @@ fn scale_to_fit(tree: Tree, has_weight: [Bool], arrangement: Arrangement, canvas
           :group => factor * inner.radius
         }
 
-        Circle { x: outer.x + factor * inner.x, y: outer.y + factor * inner.y, radius }
+        // Rounding adds up from level to level, and would carry a deep circle off the canvas.
+        x = min(max(outer.x + factor * inner.x, radius), canvas.width - radius)
+        y = min(max(outer.y + factor * inner.y, radius), canvas.height - radius)
+        Circle { x, y, radius }
       } else {
         Circle { x: canvas.width / 2.0, y: canvas.height / 2.0, radius: canvas.inner_radius() }
       }

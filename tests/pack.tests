@@ -1,5 +1,5 @@
 import circles { Canvas, Chart, Circle, Id, Tree, root }
-import ./rules { children, circle_of, expect_rules, tolerance }
+import ./rules { children, circle_of, expect_rules, is_on_canvas, tolerance }
 import ./samples { Sample, flat_tree }
 
 const canvas = Canvas { width: 800.0, height: 600.0 }
@@ -88,6 +88,19 @@ test "a tree can be deeper than the stack" {
   for _ in 0..100_000 { group = tree.add_group(group, "group") }
   leaf = tree.add_leaf(group, "leaf", 1.0)
   expect circle_of(circles.pack(tree, canvas), leaf).radius == 300.0
+}
+
+test "rounding doesn't add up, level by level, until a deep circle leaves the canvas" {
+  // Every group touches the canvas's left edge, and each one's center rounds the same way.
+  var tree = Tree.new("root"), group = root
+  for _ in 0..50_000 {
+    tree.add_leaf(group, "speck", 4e-20)
+    group = tree.add_group(group, "group")
+  }
+
+  leaf = tree.add_leaf(group, "leaf", 1.0)
+  chart = circles.pack(tree, Canvas { width: 600.0, height: 600.0 })
+  expect is_on_canvas(circle_of(chart, leaf), chart)
 }
 
 test "a canvas with no room, or no end, is refused" {

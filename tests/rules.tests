@@ -21,11 +21,18 @@ fn holds_positive_leaf(tree: Tree, id: Id) -> Bool {
   }
 }
 
+pub fn is_on_canvas(circle: Circle, chart: Chart) -> Bool {
+  reach = circle.radius - tolerance(chart)
+  reach <= circle.x <= chart.canvas.width - reach
+    and reach <= circle.y <= chart.canvas.height - reach
+}
+
 pub fn expect_rules(tree: Tree, chart: Chart) {
   expect chart.circles.size == tree.nodes.size
   for id, node in tree.nodes {
     expect (chart.circles[id] is not none) == holds_positive_leaf(tree, id)
     group = chart.circles[id] else continue
+    expect is_on_canvas(group, chart)
     if node.kind is :group {
       expect_packed(group, children(tree, id).filter_map(child => chart.circles[child]), chart)
     }
