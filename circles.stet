@@ -68,7 +68,7 @@ pub fn pack(tree: Tree, canvas: Canvas, padding: F64 = 0.0) -> Chart fails PackE
     every id, slot in result.circles { is_to_scale(slot, tree.nodes[id], result.unit_radius) }
   }
 
-  // The group around a circle has a circle too.
+  // A group has a circle if one of its members does, and only then.
   claim if succeeds {
     every id, node in tree.nodes {
       if result.circles[id] is not none and node.parent is some(parent) {
@@ -77,7 +77,29 @@ pub fn pack(tree: Tree, canvas: Canvas, padding: F64 = 0.0) -> Chart fails PackE
     }
   }
 
-  // Only padding can make a tree too crowded.
+  claim if succeeds {
+    every id, node in tree.nodes {
+      if result.circles[id] is not none and node.kind is :group {
+        any child, member in tree.nodes {
+          member.parent == id and result.circles[child] is not none
+        }
+      }
+    }
+  }
+
+  // The root is in the middle of the caller's canvas, and fills its shorter side.
+  claim if succeeds { identical(result.canvas, canvas) }
+  claim if succeeds and result.circles[root] is some(circle) { fills(circle, canvas) }
+
+  // Each refusal has its cause, and only padding around a positive leaf can be too crowded.
+  spec is_good_canvas = 1e-30 <= canvas.width <= 1e30 and 1e-30 <= canvas.height <= 1e30
+  spec is_good_padding = padding.is_finite() and padding >= 0.0
+  claim (fails :bad_canvas(_)) == not is_good_canvas
+  claim (fails :bad_padding(_)) == (is_good_canvas and not is_good_padding)
+  claim if fails :too_crowded(most) {
+    most < padding and padding > 0.0 and tree.has_positive_leaf()
+  }
+
   claim if canvas.is_valid() and padding == 0.0 { succeeds }
 
   if not canvas.is_valid() { fail :bad_canvas(canvas) }
@@ -99,12 +121,16 @@ fn scale_to_fit(tree: Tree, has_weight: [Bool], arrangement: Arrangement, canvas
   claim result.circles.size == tree.nodes.size
   claim every id, slot in result.circles { (slot is not none) == has_weight[id] }
   claim every id, slot in result.circles { is_to_scale(slot, tree.nodes[id], result.unit_radius) }
+  claim identical(result.canvas, canvas)
+  claim if result.circles[root] is some(circle) { fills(circle, canvas) }
   claim identical(result.padding, arrangement.padding_at(canvas.inner_radius()))
 
   factor = canvas.inner_radius() / arrangement.radius()
   unit_radius = factor * arrangement.scale
   var circles = List<Circle?>()
   for id, node in tree.nodes {
+    invariant if id > root and circles[root] is some(circle) { fills(circle, canvas) }
+
     circles.push(
       if not has_weight[id] {
         none
@@ -218,6 +244,12 @@ internal spec fn is_to_scale(slot: Circle?, node: Node, unit_radius: F64) -> Boo
   } else {
     true
   }
+}
+
+spec fn fills(circle: Circle, canvas: Canvas) -> Bool {
+  identical(circle.x, canvas.width / 2.0)
+    and identical(circle.y, canvas.height / 2.0)
+    and identical(circle.radius, min(canvas.width, canvas.height) / 2.0)
 }
 
 // The label is centered in its node's circle, and its corners are no farther out than the rim.

@@ -80,6 +80,13 @@ internal fn Tree.has_weight_by_id(self) -> List<Bool> {
     if result[id] and node.parent is some(parent) { result[parent] }
   }
 
+  claim every id, node in @nodes {
+    if result[id] and node.kind is :group {
+      any child, member in @nodes { member.parent == id and result[child] }
+    }
+  }
+
+  claim if result[root] { @has_positive_leaf() }
   claim every id in 0..result.size {
     if result[id] { result[root] }
   } by {
@@ -88,10 +95,24 @@ internal fn Tree.has_weight_by_id(self) -> List<Bool> {
 
   var has_weight = @nodes.map(node => node.kind is :leaf(weight) and weight > 0.0)
   for id, node in reverse @nodes {
+    invariant every at in 0..has_weight.size {
+      if has_weight[at] { @has_positive_leaf() }
+    }
+
+    invariant every at, group in @nodes {
+      if has_weight[at] and group.kind is :group {
+        any child, member in @nodes { member.parent == at and has_weight[child] }
+      }
+    }
+
     if has_weight[id] and node.parent is some(parent) { has_weight[parent] = true }
   }
 
   has_weight
+}
+
+pub spec fn Tree.has_positive_leaf(self) -> Bool {
+  any node in @nodes { node.kind is :leaf(weight) and weight > 0.0 }
 }
 
 internal fn Tree.leaf_weights(self) -> List<F64> {
