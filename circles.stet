@@ -2,6 +2,7 @@
 
 pub module
 
+import ./checks/spacing { is_well_spaced, members_are_inside, siblings_are_apart }
 import ./packing/geometry
 import ./packing/nesting { Arrangement }
 import ./tree as trees
@@ -36,6 +37,10 @@ pub type Chart {
   // The gap throughout the chart, which is the padding that was asked for or a little more.
   pub readonly padding: F64,
 }
+  claim @canvas.is_valid()
+  claim every slot in @circles {
+    if slot is some(circle) { is_on_canvas(circle, @canvas) }
+  }
 
 pub type PackError = bad_canvas(Canvas) | bad_padding(F64) | too_crowded(most_padding: F64)
 
@@ -55,6 +60,19 @@ PackError is Shown {
 // Lays out the tree, with the root's circle in the middle of the canvas and as large as will fit.
 // The padding is the gap between neighbors, and inside each group's rim, in the canvas's units.
 pub fn pack(tree: Tree, canvas: Canvas, padding: F64 = 0.0) -> Chart fails PackError {
+  // Siblings keep the padding between them, and every circle keeps it from its group's rim. The
+  // packing isn't proved to do so. Its answer is checked, and a wrong one panics.
+  spec side = max(canvas.width, canvas.height)
+  claim if succeeds {
+    siblings_are_apart(tree, result.circles, result.padding, side)
+  }
+
+  claim if succeeds {
+    members_are_inside(tree, result.circles, result.padding, side)
+  }
+
+  claim if succeeds { result.padding >= padding and result.padding.is_finite() }
+
   // Every positive leaf has exactly one circle, and no other leaf has one.
   claim if succeeds { result.circles.size == tree.nodes.size }
   claim if succeeds {
@@ -66,6 +84,10 @@ pub fn pack(tree: Tree, canvas: Canvas, padding: F64 = 0.0) -> Chart fails PackE
   // All of the leaves share one scale.
   claim if succeeds {
     every id, slot in result.circles { is_to_scale(slot, tree.nodes[id], result.unit_radius) }
+  }
+
+  claim if succeeds and tree.has_positive_leaf() {
+    result.unit_radius > 0.0 and result.unit_radius.is_finite()
   }
 
   // A group has a circle if one of its members does, and only then.
@@ -111,19 +133,34 @@ pub fn pack(tree: Tree, canvas: Canvas, padding: F64 = 0.0) -> Chart fails PackE
   }
 
   arrangement = nesting.arrange(tree, padding, canvas.inner_radius())
-  chart = scale_to_fit(tree, has_weight, arrangement, canvas)
-  if chart.padding < padding { fail :too_crowded(chart.padding) }
-  chart
+  gap = arrangement.padding_at(canvas.inner_radius())
+  if gap < padding { fail :too_crowded(gap) }
+
+  (circles, unit_radius) = scale_to_fit(tree, has_weight, arrangement, canvas)
+  if not (gap.is_finite() and unit_radius.is_finite() and unit_radius > 0.0) {
+    panic("the packing has no usable scale")
+  }
+
+  if not canvas.holds_all(circles) { panic("the packing left a circle off the canvas") }
+  if not is_well_spaced(tree, circles, gap, max(canvas.width, canvas.height)) {
+    panic("the packing left a circle too close to a sibling, or to its group's rim")
+  }
+
+  Chart { canvas, circles, unit_radius, padding: gap }
 }
 
-fn scale_to_fit(tree: Tree, has_weight: [Bool], arrangement: Arrangement, canvas: Canvas) -> Chart {
+// Returns each node's circle on the canvas, and the radius of a leaf of weight 1.
+fn scale_to_fit(
+  tree: Tree,
+  has_weight: [Bool],
+  arrangement: Arrangement,
+  canvas: Canvas,
+) -> (List<Circle?>, F64) {
   proved require has_weight.size == tree.nodes.size
-  claim result.circles.size == tree.nodes.size
-  claim every id, slot in result.circles { (slot is not none) == has_weight[id] }
-  claim every id, slot in result.circles { is_to_scale(slot, tree.nodes[id], result.unit_radius) }
-  claim identical(result.canvas, canvas)
-  claim if result.circles[root] is some(circle) { fills(circle, canvas) }
-  claim identical(result.padding, arrangement.padding_at(canvas.inner_radius()))
+  claim result.0.size == tree.nodes.size
+  claim every id, slot in result.0 { (slot is not none) == has_weight[id] }
+  claim every id, slot in result.0 { is_to_scale(slot, tree.nodes[id], result.1) }
+  claim if result.0[root] is some(circle) { fills(circle, canvas) }
 
   factor = canvas.inner_radius() / arrangement.radius()
   unit_radius = factor * arrangement.scale
@@ -152,7 +189,7 @@ fn scale_to_fit(tree: Tree, has_weight: [Bool], arrangement: Arrangement, canvas
     )
   }
 
-  Chart { canvas, circles, unit_radius, padding: arrangement.padding_at(canvas.inner_radius()) }
+  (circles, unit_radius)
 }
 
 // Maps a point (x, y) of a chart to (scale * x + shift_x, scale * y + shift_y) on its canvas. In
@@ -231,6 +268,22 @@ fn Canvas.holds(self, label: Label) -> Bool {
     and label.y + half_height <= @height
 }
 
+fn Canvas.holds_all(self, circles: [Circle?]) -> Bool {
+  claim result == every slot in circles {
+    if slot is some(circle) { is_on_canvas(circle, self) }
+  }
+
+  margin = 1e-12 * max(@width, @height)
+  circles.all(slot => {
+    circle = slot else return true
+    circle.radius >= 0.0
+      and circle.x - circle.radius >= -margin
+      and circle.y - circle.radius >= -margin
+      and circle.x + circle.radius <= @width + margin
+      and circle.y + circle.radius <= @height + margin
+  })
+}
+
 fn Canvas.is_valid(self) -> Bool {
   shortest_side <= @width <= longest_side and shortest_side <= @height <= longest_side
 }
@@ -244,6 +297,18 @@ internal spec fn is_to_scale(slot: Circle?, node: Node, unit_radius: F64) -> Boo
   } else {
     true
   }
+}
+
+// No part of the circle is past an edge by more than the tolerance, so its numbers are all finite.
+spec fn is_on_canvas(circle: Circle, canvas: Canvas) -> Bool {
+  tolerance = 1e-12 * max(canvas.width, canvas.height)
+  (left, right) = (circle.x - circle.radius, circle.x + circle.radius)
+  (top, bottom) = (circle.y - circle.radius, circle.y + circle.radius)
+  circle.radius >= 0.0
+    and left >= -tolerance
+    and right <= canvas.width + tolerance
+    and top >= -tolerance
+    and bottom <= canvas.height + tolerance
 }
 
 spec fn fills(circle: Circle, canvas: Canvas) -> Bool {

@@ -15,7 +15,7 @@ type Axis = x | y
 type Line { axis: Axis, at: F64 }
 
 // Up to this many disks, comparing every pair is quicker than dividing them.
-const few = 16
+const few = 48
 
 // They're the same disk, or else they don't overlap, beyond rounding.
 pub spec fn is_clear(a: Disk, b: Disk) -> Bool {

@@ -40,11 +40,24 @@ test "disks on one spot overlap, though no line divides them" {
 
 test "it agrees with a search of every pair" (seed: u32) {
   var rng = random.new(seed), disks = List<Disk>()
-  for id in 0..120 {
+  for id in 0..200 {
     radius = 0.3 * (-6.0 * rng.float()).exp() - 0.002
     disk = Disk { id, x: rng.float(), y: rng.float(), radius }
     overlaps = disks.any(other => any_pair_overlaps([other, disk]))
     expect are_apart(disks + [disk]) == not overlaps
     if not overlaps { disks.push(disk) }
   }
+}
+
+// Comparing every pair of these would run far past a test's time limit.
+test "long rows, and crowds of specks, are checked quickly" {
+  var disks = List<Disk>()
+  for i in 1..=30_000 {
+    along = F64(i) / 32768.0
+    disks.push(Disk { id: disks.size, x: along, y: 0.0, radius: 1e-5 })
+    disks.push(Disk { id: disks.size, x: 0.0, y: along, radius: 1e-5 })
+    disks.push(Disk { id: disks.size, x: 0.0, y: 0.0, radius: -1e-13 })
+  }
+
+  expect are_apart(disks)
 }
