@@ -2,6 +2,8 @@
 
 pub module
 
+part zoom_proofs
+
 import ./checks/spacing { is_well_spaced, members_are_inside, siblings_are_apart }
 import ./packing/geometry
 import ./packing/nesting { Arrangement }
@@ -198,6 +200,10 @@ pub data View { scale: F64 = 1.0, shift_x: F64 = 0.0, shift_y: F64 = 0.0 }
 
 // Returns where one of a chart's circles appears in this view.
 pub fn View.apply(self, circle: Circle) -> Circle {
+  claim identical(result.x, @scale * circle.x + @shift_x)
+  claim identical(result.y, @scale * circle.y + @shift_y)
+  claim identical(result.radius, @scale * circle.radius)
+
   Circle {
     x: @scale * circle.x + @shift_x,
     y: @scale * circle.y + @shift_y,
@@ -209,14 +215,32 @@ pub fn View.apply(self, circle: Circle) -> Circle {
 // none if it has no circle. It magnifies by at most `max_zoom`.
 pub fn Chart.zoom_to(self, id: Id) -> View? {
   claim (result is not none) == (id < @circles.size and @circles[id] is not none)
+  claim if result is some(view) and @circles[id] is some(circle) {
+    is_centered(view, circle, @canvas) and is_as_large_as_fits(view, circle, @canvas)
+  }
 
   focus = try (try @circles.get(id))
-  scale = min(@canvas.inner_radius() / focus.radius, max_zoom)
+  proof lies_near_canvas(focus, @canvas)
+  scale = magnification(focus.radius, min(@canvas.width, @canvas.height))
+  proof centering_is_close(focus.x, @canvas.width, max(@canvas.width, @canvas.height), scale)
+  proof centering_is_close(focus.y, @canvas.height, max(@canvas.width, @canvas.height), scale)
   View {
     scale,
     shift_x: @canvas.width / 2.0 - scale * focus.x,
     shift_y: @canvas.height / 2.0 - scale * focus.y,
   }
+}
+
+// Returns the scale at which a circle spans this side, or as near to it as `max_zoom` allows.
+fn magnification(radius: F64, side: F64) -> F64 {
+  proved require 0.0 <= radius <= side, 1e-30 <= side <= 1e30
+  claim 0.0 < result <= 1e12
+  claim 2.0 * (result * radius) <= side * (1.0 + 1e-12)
+  claim 2.0 * (result * radius) >= side * (1.0 - 1e-12) or result == 1e12
+
+  if radius * max_zoom <= side / 2.0 { return max_zoom }
+  proof quotient_spans(radius, side)
+  min(side / 2.0 / radius, max_zoom)
 }
 
 // The size of a label's text as it will be drawn, in the canvas's units. It doesn't grow with a
@@ -231,7 +255,18 @@ pub data Label { id: Id, x: F64, y: F64, size: LabelSize }
 //
 // A group's label lies over its members, so label either the leaves or one level of groups.
 pub fn Chart.labels(self, view: View, measure: fn(Id) -> LabelSize?) -> List<Label> {
-  claim every label in result { @has_room(view, label) }
+  claim every label in result { @has_room(view, label) and is_within(label, @canvas) }
+  claim every label in result { identical(measure(label.id), label.size) }
+  claim every j in 0..result.size {
+    every i in 0..j { result[i].id < result[j].id }
+  }
+
+  // No label that fits is left out.
+  claim every id in 0..@circles.size {
+    if @circles[id] is not none and measure(id) is some(size) and @fits(view, id, size) {
+      any label in result { label.id == id }
+    }
+  }
 
   var labels = List<Label>()
   for id, circle in @circles {
@@ -246,8 +281,12 @@ pub fn Chart.labels(self, view: View, measure: fn(Id) -> LabelSize?) -> List<Lab
 // Returns a label at the center of a node's circle, if its whole box is inside that circle and on
 // the canvas in this view.
 pub fn Chart.label(self, id: Id, view: View, size: LabelSize) -> Label? {
+  claim (result is not none) == @fits(view, id, size)
   claim if result is some(label) {
-    label.id == id and identical(label.size, size) and @has_room(view, label)
+    label.id == id
+      and identical(label.size, size)
+      and @has_room(view, label)
+      and is_within(label, @canvas)
   }
 
   circle = view.apply(try (try @circles.get(id)))
@@ -276,7 +315,7 @@ fn Canvas.holds_all(self, circles: [Circle?]) -> Bool {
   margin = 1e-12 * max(@width, @height)
   circles.all(slot => {
     circle = slot else return true
-    circle.radius >= 0.0
+    0.0 <= circle.radius <= min(@width, @height)
       and circle.x - circle.radius >= -margin
       and circle.y - circle.radius >= -margin
       and circle.x + circle.radius <= @width + margin
@@ -300,15 +339,32 @@ internal spec fn is_to_scale(slot: Circle?, node: Node, unit_radius: F64) -> Boo
 }
 
 // No part of the circle is past an edge by more than the tolerance, so its numbers are all finite.
+// The limit on its radius matters for a canvas that's thinner than the tolerance.
 spec fn is_on_canvas(circle: Circle, canvas: Canvas) -> Bool {
   tolerance = 1e-12 * max(canvas.width, canvas.height)
   (left, right) = (circle.x - circle.radius, circle.x + circle.radius)
   (top, bottom) = (circle.y - circle.radius, circle.y + circle.radius)
-  circle.radius >= 0.0
+  0.0 <= circle.radius <= min(canvas.width, canvas.height)
     and left >= -tolerance
     and right <= canvas.width + tolerance
     and top >= -tolerance
     and bottom <= canvas.height + tolerance
+}
+
+// The view shows the circle in the middle of the canvas, to within the magnified tolerance.
+pub spec fn is_centered(view: View, circle: Circle, canvas: Canvas) -> Bool {
+  tolerance = 1e-12 * max(canvas.width, canvas.height) * max(view.scale, 1.0)
+  shown = view.apply(circle)
+  (shown.x - canvas.width / 2.0).abs() <= tolerance
+    and (shown.y - canvas.height / 2.0).abs() <= tolerance
+}
+
+// In the view, the circle spans the canvas's shorter side, unless 1e12 times isn't enough for that.
+pub spec fn is_as_large_as_fits(view: View, circle: Circle, canvas: Canvas) -> Bool {
+  (diameter, side) = (2.0 * view.apply(circle).radius, min(canvas.width, canvas.height))
+  0.0 < view.scale <= 1e12
+    and diameter <= side * (1.0 + 1e-12)
+    and (diameter >= side * (1.0 - 1e-12) or view.scale == 1e12)
 }
 
 spec fn fills(circle: Circle, canvas: Canvas) -> Bool {
@@ -325,5 +381,22 @@ pub spec fn Chart.has_room(self, view: View, label: Label) -> Bool {
     label.x == shown.x
       and label.y == shown.y
       and (width * width + height * height).sqrt() <= 2.0 * shown.radius
+  }
+}
+
+// No edge of the canvas cuts the label's box.
+pub spec fn is_within(label: Label, canvas: Canvas) -> Bool {
+  (left, right) = (label.x - label.size.width / 2.0, label.x + label.size.width / 2.0)
+  (top, bottom) = (label.y - label.size.height / 2.0, label.y + label.size.height / 2.0)
+  0.0 <= left and right <= canvas.width and 0.0 <= top and bottom <= canvas.height
+}
+
+// A box of this size, at the center of the node's circle, would be in that circle and on the
+// canvas.
+pub spec fn Chart.fits(self, view: View, id: Id, size: LabelSize) -> Bool {
+  id < @circles.size and @circles[id] is some(circle) and {
+    shown = view.apply(circle)
+    label = Label { id, x: shown.x, y: shown.y, size }
+    @has_room(view, label) and is_within(label, @canvas)
   }
 }

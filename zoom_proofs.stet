@@ -1,0 +1,24 @@
+// Lemmas that account for the rounding in a zoom.
+
+part of circles
+
+proof fn quotient_spans(radius: F64, side: F64) {
+  require 1e-43 <= radius <= side, 1e-30 <= side <= 1e30, radius * 1e12 > side / 2.0
+
+  spec scale = side / 2.0 / radius
+  claim scale > 0.0
+  claim side * (1.0 - 1e-13) <= 2.0 * (scale * radius) <= side * (1.0 + 1e-13)
+}
+
+proof fn lies_near_canvas(circle: Circle, canvas: Canvas) {
+  require canvas.is_valid(), is_on_canvas(circle, canvas)
+
+  spec side = max(canvas.width, canvas.height)
+  claim circle.x.abs() <= 2.0 * side and circle.y.abs() <= 2.0 * side
+}
+
+proof fn centering_is_close(at: F64, length: F64, side: F64, scale: F64) {
+  require 1e-30 <= length <= side, side <= 1e30, at.abs() <= 2.0 * side, 0.0 < scale <= 1e12
+  claim (scale * at + (length / 2.0 - scale * at) - length / 2.0).abs()
+    <= 1e-12 * side * max(scale, 1.0)
+}
