@@ -67,30 +67,52 @@ fn Front.new(first: F64, second: F64) -> Front {
   middle = Point { x: center_of_mass / 4.0, y: 0.0 }
 
   var front = Front { circles: [], neighbors: [], candidates: Heap(), grid: Grid.new(), middle }
-  front.add(Circle { x: 0.0, y: 0.0, radius: first }, Neighbors { previous: 1, next: 1 })
-  front.add(Circle { x: span, y: 0.0, radius: second }, Neighbors { previous: 0, next: 0 })
-  front.offer(Link { from: 0, to: 1 })
-  front.offer(Link { from: 1, to: 0 })
+  front.add(Circle { x: 0.0, y: 0.0, radius: first }, Neighbors { previous: 0, next: 0 })
+  front.start_from(0, second)
   front
+}
+
+// Makes a front of just two circles: one that's been placed, and a new one to the right of it.
+fn Front.start_from(edit self, anchor: Size, radius: F64) {
+  for edit neighbors in @neighbors { neighbors = none }
+
+  (beside, added) = (@circles[anchor], @circles.size)
+  circle = Circle { x: beside.x + (beside.radius + radius), y: beside.y, radius }
+  @add(circle, Neighbors { previous: anchor, next: anchor })
+  @neighbors[anchor] = Neighbors { previous: added, next: added }
+  @offer(Link { from: anchor, to: added })
+  @offer(Link { from: added, to: anchor })
 }
 
 // Places one more circle, which mustn't be larger than any before it.
 fn Front.grow(edit self, radius: F64) {
-  var link = @take_nearest_link()
-  loop {
-    circle = touching_both(@circles[link.from], @circles[link.to], radius)
-    core = Circle { ..circle, radius: radius - slack }
-    if not @grid.has_overlap(core) { return @insert(circle, link) }
-    link = @widen(link, core) else @take_nearest_link()
+  while @take_nearest_link() is some(nearest) {
+    if @find_room(nearest, radius) is some((circle, link)) { return @insert(circle, link) }
   }
+
+  // No input is known to use up every link, but there's always room past the rightmost circle.
+  rightmost =
+    @circles.find_max_by(circle => circle.x + circle.radius) else panic("a front has circles")
+  @start_from(rightmost, radius)
 }
 
-fn Front.take_nearest_link(edit self) -> Link {
+fn Front.take_nearest_link(edit self) -> Link? {
   while @candidates.pop(is_nearer) is some(candidate) {
     if @neighbors[candidate.link.from]?.next == candidate.link.to { return candidate.link }
   }
 
-  panic("the outside of the front always has room")
+  none
+}
+
+// Widens the link until a circle of this radius fits against its ends, and returns both.
+fn Front.find_room(self, nearest: Link, radius: F64) -> (Circle, Link)? {
+  var link = nearest
+  loop {
+    circle = touching_both(@circles[link.from], @circles[link.to], radius)
+    core = Circle { ..circle, radius: radius - slack }
+    if not @grid.has_overlap(core) { return (circle, link) }
+    link = try @widen(link, core)
+  }
 }
 
 // Moves one end of the link along the front, to the nearest circle that's in the way. Returns none

@@ -60,3 +60,57 @@ test "radii that are zero, or too small to square, still get places of their own
     expect circles[..i].all(other => (other.x - circle.x).hypot(other.y - circle.y) > 2e-200)
   }
 }
+
+// No input is known to block a link with a circle that's off the front, so these tests put one in
+// the grid, in the notch to the right of the link.
+fn Front.block(edit self, link: Link) -> Circle {
+  obstacle = touching_both(@circles[link.from], @circles[link.to], 0.1)
+  @grid.add(obstacle)
+  obstacle
+}
+
+fn expect_apart(circles: [Circle]) {
+  for i, circle in circles {
+    expect circles[..i].all(other => other.gap_to(circle) >= -2e-13)
+  }
+}
+
+test "a link that can't be widened is passed over for the next" {
+  var front = Front.new(0.1, 0.1)
+  (from, to) = each((0, 1), (1, 0))
+  obstacle = front.block(Link { from, to })
+  front.grow(0.1)
+  expect front.circles[2] == touching_both(front.circles[to], front.circles[from], 0.1)
+  expect front.neighbors.all(neighbors => neighbors is not none)
+
+  for _ in 0..30 { front.grow(0.1) }
+  expect_apart(front.circles + [obstacle])
+}
+
+test "when every link is blocked, a new front starts to the right" {
+  var front = Front.new(0.1, 0.1)
+  obstacles: List<Circle> = [
+    front.block(Link { from: 0, to: 1 }),
+    front.block(Link { from: 1, to: 0 }),
+  ]
+  front.grow(0.1)
+  expect front.circles[2] == Circle { x: 0.4, y: 0.0, radius: 0.1 }
+  expect front.neighbors.map(neighbors => neighbors is not none) == [false, true, true]
+
+  for _ in 0..30 { front.grow(0.1) }
+  expect_apart(front.circles + obstacles)
+}
+
+test "a front that loses its links still places every circle" (mix: Mix, lost_at: u8, seed: u32) {
+  radii = radii_of(mix, 80, seed).sorted().reversed()
+  unit = radii.sum(radius => radius * radius).sqrt()
+  rooms = radii.map(radius => max(radius / unit, least_radius))
+  var front = Front.new(rooms[0], rooms[1])
+  for turn in 2..rooms.size {
+    if turn == 2 + Int(lost_at) % 40 { front.candidates.clear() }
+    front.grow(rooms[turn])
+  }
+
+  expect front.circles.map(circle => circle.radius) == rooms
+  expect_apart(front.circles)
+}
