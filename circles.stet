@@ -125,6 +125,7 @@ pub fn pack(tree: Tree, canvas: Canvas, padding: F64 = 0.0) -> Chart fails PackE
   }
 
   claim if canvas.is_valid() and padding == 0.0 { succeeds }
+  claim terminates
 
   if not canvas.is_valid() { fail :bad_canvas(canvas) }
   if not (padding.is_finite() and padding >= 0.0) { fail :bad_padding(padding) }

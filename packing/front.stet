@@ -6,6 +6,8 @@
 // the middle. If it would hit another part of the front, it's set against that part instead, and
 // the circles in between leave the front.
 
+part front_ring
+
 import ./geometry { Circle, Point, touching_both }
 import ./grid { Grid }
 
@@ -30,11 +32,15 @@ type Front {
   candidates: Heap<Candidate>,
   grid: Grid,
   middle: Point,
+  numbering: ProofOnly<Numbering>,
 }
 
 // Returns a circle for each radius, in the same order, packed near the origin. Each touches
 // another, and none overlap.
 pub fn pack_siblings(radii: [F64]) -> List<Circle> {
+  claim terminates
+  claim result.size == radii.size
+
   if radii.size <= 1 {
     return radii.map(radius => Circle { x: 0.0, y: 0.0, radius })
   }
@@ -47,7 +53,11 @@ pub fn pack_siblings(radii: [F64]) -> List<Circle> {
   unit = max(radii.sum(radius => radius * radius).sqrt(), 1e-150)
   rooms = order.map(i => max(radii[i] / unit, least_radius))
   var front = Front.new(rooms[0], rooms[1])
-  for room in rooms[2..] { front.grow(room) }
+  for done, room in rooms[2..] {
+    invariant front.is_sound() and front.circles.size == 2 + done
+
+    front.grow(room)
+  }
 
   var packed = List.filled(radii.size, Circle { x: 0.0, y: 0.0, radius: 0.0 })
   for turn, i in order {
@@ -60,13 +70,23 @@ pub fn pack_siblings(radii: [F64]) -> List<Circle> {
 
 // Starts with two circles side by side.
 fn Front.new(first: F64, second: F64) -> Front {
+  claim result.is_sound() and result.circles.size == 2
+
   // The middle is a quarter of the way from the first circle's center to the pair's center of mass.
   // By trial, that packs mixed sizes tightly, and still makes a rosette of seven equal circles.
   span = first + second
   center_of_mass = span * second * second / (first * first + second * second)
   middle = Point { x: center_of_mass / 4.0, y: 0.0 }
 
-  var front = Front { circles: [], neighbors: [], candidates: Heap(), grid: Grid.new(), middle }
+  var front = Front {
+    circles: [],
+    neighbors: [],
+    candidates: Heap(),
+    grid: Grid.new(),
+    middle,
+    numbering: proof_only(Numbering { places: [], length: 0 }),
+  }
+
   front.add(Circle { x: 0.0, y: 0.0, radius: first }, Neighbors { previous: 0, next: 0 })
   front.start_from(0, second)
   front
@@ -74,19 +94,37 @@ fn Front.new(first: F64, second: F64) -> Front {
 
 // Makes a front of just two circles: one that's been placed, and a new one to the right of it.
 fn Front.start_from(edit self, anchor: Size, radius: F64) {
-  for edit neighbors in @neighbors { neighbors = none }
+  proved require @is_in_range(), anchor < @circles.size
+  claim @is_sound() and @circles.size == old @circles.size + 1
 
+  @neighbors = List.filled(@circles.size, none)
   (beside, added) = (@circles[anchor], @circles.size)
   circle = Circle { x: beside.x + (beside.radius + radius), y: beside.y, radius }
   @add(circle, Neighbors { previous: anchor, next: anchor })
   @neighbors[anchor] = Neighbors { previous: added, next: added }
+  @numbering = proof_only(
+    Numbering {
+      places: range_list(0, added + 1).map(at => if at == added { 1 } else { 0 }),
+      length: 2,
+    }
+  )
   @offer(Link { from: anchor, to: added })
   @offer(Link { from: added, to: anchor })
 }
 
 // Places one more circle, which mustn't be larger than any before it.
 fn Front.grow(edit self, radius: F64) {
+  proved require @is_sound()
+  claim @is_sound() and @circles.size == old @circles.size + 1
+  claim terminates
+
+  // It can't run out of links or step off the front. The grid may still refuse a circle's position.
+  claim never panics except [grid.has_no_cell]
+
   while @take_nearest_link() is some(nearest) {
+    invariant @is_sound() and @circles.size == old @circles.size
+    decreases @candidates.size
+
     if @find_room(nearest, radius) is some((circle, link)) { return @insert(circle, link) }
   }
 
@@ -97,7 +135,14 @@ fn Front.grow(edit self, radius: F64) {
 }
 
 fn Front.take_nearest_link(edit self) -> Link? {
+  proved require @is_sound()
+  claim @is_in_range()
+  claim if result is some(link) { @has(link) and @candidates.size < old @candidates.size }
+
   while @candidates.pop(is_nearer) is some(candidate) {
+    invariant @is_in_range() and @candidates.size <= old @candidates.size
+    decreases @candidates.size
+
     if @neighbors[candidate.link.from]?.next == candidate.link.to { return candidate.link }
   }
 
@@ -106,8 +151,14 @@ fn Front.take_nearest_link(edit self) -> Link? {
 
 // Widens the link until a circle of this radius fits against its ends, and returns both.
 fn Front.find_room(self, nearest: Link, radius: F64) -> (Circle, Link)? {
+  proved require @is_sound(), @has(nearest)
+  claim if result is some((_, link)) { @has(link) }
+
   var link = nearest
   loop {
+    invariant @has(link)
+    decreases @numbering.steps(link.to, link.from)
+
     circle = touching_both(@circles[link.from], @circles[link.to], radius)
     core = Circle { ..circle, radius: radius - slack }
     if not @grid.has_overlap(core) { return (circle, link) }
@@ -118,10 +169,21 @@ fn Front.find_room(self, nearest: Link, radius: F64) -> (Circle, Link)? {
 // Moves one end of the link along the front, to the nearest circle that's in the way. Returns none
 // if the circle in the way isn't on the rest of the front, and so this link is no use.
 fn Front.widen(self, link: Link, blocked: Circle) -> Link? {
+  proved require @is_sound(), @has(link)
+  claim if result is some(wider) {
+    @has(wider) and @numbering.steps(wider.to, wider.from) < @numbering.steps(link.to, link.from)
+  }
+
   // Going by distance, and not by count, cuts off the short way around and keeps the long one.
   var ahead = link.to, behind = link.from
   var distance_ahead = @circles[ahead].radius, distance_behind = @circles[behind].radius
   while @neighbors_of(ahead).next != behind {
+    invariant is_on(@neighbors, ahead) and is_on(@neighbors, behind)
+    invariant @numbering.steps(link.to, ahead)
+      < @numbering.steps(link.to, behind)
+      <= @numbering.steps(link.to, link.from)
+    decreases @numbering.steps(link.to, behind) - @numbering.steps(link.to, ahead)
+
     if distance_ahead <= distance_behind {
       ahead = @neighbors_of(ahead).next
       if @circles[ahead].overlaps(blocked) { return Link { ..link, to: ahead } }
@@ -138,8 +200,28 @@ fn Front.widen(self, link: Link, blocked: Circle) -> Link? {
 
 // Puts the circle on the front, in place of any that lie between the ends of the link.
 fn Front.insert(edit self, circle: Circle, link: Link) {
+  proved require @is_sound(), @has(link)
+  claim @is_sound() and @circles.size == old @circles.size + 1
+
+  // Counting from the link's `to`, the circles up to its `from` are kept, and the rest are covered.
+  spec kept = @numbering.steps(link.to, link.from) + 1
   var covered = @neighbors_of(link.from).next
   while covered != link.to {
+    invariant is_on(old @neighbors, covered) and @neighbors.size == old @neighbors.size
+    invariant covered == link.to or @numbering.steps(link.to, covered) >= kept
+    invariant every at in 0..@neighbors.size {
+      if is_on(old @neighbors, at)
+          and @numbering.steps(link.to, at) >= kept
+          and (covered == link.to
+            or @numbering.steps(link.to, at) < @numbering.steps(link.to, covered)) {
+        @neighbors[at] is none
+      } else {
+        @neighbors[at] == (old @neighbors)[at]
+      }
+    }
+
+    decreases @numbering.steps(covered, link.to)
+
     next = @neighbors_of(covered).next
     @neighbors[covered] = none
     covered = next
@@ -149,6 +231,12 @@ fn Front.insert(edit self, circle: Circle, link: Link) {
   @add(circle, Neighbors { previous: link.from, next: link.to })
   @neighbors_of(link.from).next = added
   @neighbors_of(link.to).previous = added
+  @numbering = proof_only(
+    Numbering {
+      places: range_list(0, added).map(at => @numbering.steps(link.to, at)) + [kept],
+      length: kept + 1,
+    }
+  )
   @offer(Link { from: link.from, to: added })
   @offer(Link { from: added, to: link.to })
 }
