@@ -240,7 +240,6 @@ fn magnification(radius: F64, side: F64) -> F64 {
   claim 2.0 * (result * radius) >= side * (1.0 - 1e-12) or result == 1e12
 
   if radius * max_zoom <= side / 2.0 { return max_zoom }
-  proof quotient_spans(radius, side)
   min(side / 2.0 / radius, max_zoom)
 }
 

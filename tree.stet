@@ -99,12 +99,6 @@ internal fn Tree.has_weight_by_id(self) -> List<Bool> {
       if has_weight[at] { @has_positive_leaf() }
     }
 
-    invariant every at, group in @nodes {
-      if has_weight[at] and group.kind is :group {
-        any child, member in @nodes { member.parent == at and has_weight[child] }
-      }
-    }
-
     if has_weight[id] and node.parent is some(parent) { has_weight[parent] = true }
   }
 

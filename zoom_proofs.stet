@@ -2,14 +2,6 @@
 
 part of circles
 
-proof fn quotient_spans(radius: F64, side: F64) {
-  require 1e-43 <= radius <= side, 1e-30 <= side <= 1e30, radius * 1e12 > side / 2.0
-
-  spec scale = side / 2.0 / radius
-  claim scale > 0.0
-  claim side * (1.0 - 1e-13) <= 2.0 * (scale * radius) <= side * (1.0 + 1e-13)
-}
-
 proof fn lies_near_canvas(circle: Circle, canvas: Canvas) {
   require canvas.is_valid(), is_on_canvas(circle, canvas)
 

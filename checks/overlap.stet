@@ -39,8 +39,6 @@ pub fn are_apart(all: [Disk]) -> Bool {
     every b in all {
       if a.radius <= 0.0 and b.radius <= 0.0 { is_clear(a, b) }
     }
-  } by {
-    specks_are_clear(a, b)
   }
 
   disks_are_clear(all.filter(disk => disk.radius > 0.0), all.filter(disk => disk.radius <= 0.0))
@@ -79,7 +77,6 @@ fn compare_pairs(disks: [Disk], specks: [Disk]) -> Bool {
   for i, a in disks {
     invariant all_clear(disks[..i], disks[..i]) and all_clear(disks[..i], specks)
 
-    proof clear_of_itself(a)
     if disks[..i].any(b => overlap(a, b)) or specks.any(b => overlap(a, b)) { return false }
   }
 

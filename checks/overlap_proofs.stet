@@ -67,14 +67,7 @@ proof fn squares_are_near(a: F64, b: F64) {
   require a.abs() <= 2.0, b.abs() <= 2.0
   claim (b - a) * (b - a) >= (a - b) * (a - b) * (1.0 - 3e-15) - 1e-32
 
-  prove (b - a).abs() >= (a - b).abs() * (1.0 - 1e-15) - 1e-34 by { cases a - b >= 0.0 }
-
-  square_keeps_order(a - b, b - a)
-}
-
-proof fn square_keeps_order(u: F64, v: F64) {
-  require u.abs() <= 4.0, v.abs() <= 4.0, v.abs() >= u.abs() * (1.0 - 1e-15) - 1e-34
-  claim v * v >= u * u * (1.0 - 3e-15) - 1e-32
+  prove (b - a).abs() >= (a - b).abs() * (1.0 - 1e-15) - 1e-34
 }
 
 proof fn roots_are_near(square: F64, other: F64) {
@@ -86,9 +79,3 @@ proof fn root_keeps_order(square: F64, length: F64) {
   require 0.0 <= square <= 50.0, length.abs() <= 5.0
   claim if square >= length * length or length <= 0.0 { square.sqrt() >= length - 1e-14 }
 }
-
-proof fn specks_are_clear(a: Disk, b: Disk) {
-  claim if a.radius <= 0.0 and b.radius <= 0.0 { is_clear(a, b) }
-}
-
-proof fn clear_of_itself(a: Disk) { claim is_clear(a, a) }

@@ -58,7 +58,6 @@ pub fn is_well_spaced(tree: Tree, circles: [Circle?], padding: F64, side: F64) -
 
   var families = List.filled(circles.size, List<Disk>())
   for id, slot in circles {
-    invariant families.size == circles.size
     invariant every at in 0..id {
       if circles[at] is some(circle) and tree.nodes[at].parent is some(parent) {
         circles[parent] is some(group) and is_inside(circle, group, padding, side)

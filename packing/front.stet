@@ -53,11 +53,7 @@ pub fn pack_siblings(radii: [F64]) -> List<Circle> {
   unit = max(radii.sum(radius => radius * radius).sqrt(), 1e-150)
   rooms = order.map(i => max(radii[i] / unit, least_radius))
   var front = Front.new(rooms[0], rooms[1])
-  for done, room in rooms[2..] {
-    invariant front.is_sound() and front.circles.size == 2 + done
-
-    front.grow(room)
-  }
+  for room in rooms[2..] { front.grow(room) }
 
   var packed = List.filled(radii.size, Circle { x: 0.0, y: 0.0, radius: 0.0 })
   for turn, i in order {
@@ -122,7 +118,6 @@ fn Front.grow(edit self, radius: F64) {
   claim never panics except [grid.has_no_cell]
 
   while @take_nearest_link() is some(nearest) {
-    invariant @is_sound() and @circles.size == old @circles.size
     decreases @candidates.size
 
     if @find_room(nearest, radius) is some((circle, link)) { return @insert(circle, link) }
@@ -156,7 +151,6 @@ fn Front.find_room(self, nearest: Link, radius: F64) -> (Circle, Link)? {
 
   var link = nearest
   loop {
-    invariant @has(link)
     decreases @numbering.steps(link.to, link.from)
 
     circle = touching_both(@circles[link.from], @circles[link.to], radius)
