@@ -225,12 +225,8 @@ fn Front.insert(edit self, circle: Circle, link: Link) {
   @add(circle, Neighbors { previous: link.from, next: link.to })
   @neighbors_of(link.from).next = added
   @neighbors_of(link.to).previous = added
-  @numbering = proof_only(
-    Numbering {
-      places: range_list(0, added).map(at => @numbering.steps(link.to, at)) + [kept],
-      length: kept + 1,
-    }
-  )
+  proof splice_keeps_ring(old @neighbors, @neighbors, @numbering, link)
+  @numbering = proof_only(@numbering.spliced(link))
   @offer(Link { from: link.from, to: added })
   @offer(Link { from: added, to: link.to })
 }
