@@ -52,10 +52,10 @@ test "it agrees with a search of every pair" (seed: u32) {
 // Comparing every pair of these would run far past a test's time limit.
 test "long rows, and crowds of specks, are checked quickly" {
   var disks = List<Disk>()
-  for i in 1..=30_000 {
-    along = F64(i) / 32768.0
-    disks.push(Disk { id: disks.size, x: along, y: 0.0, radius: 1e-5 })
-    disks.push(Disk { id: disks.size, x: 0.0, y: along, radius: 1e-5 })
+  for i in 1..=100_000 {
+    along = F64(i) / 131072.0
+    disks.push(Disk { id: disks.size, x: along, y: 0.0, radius: 3e-6 })
+    disks.push(Disk { id: disks.size, x: 0.0, y: along, radius: 3e-6 })
     disks.push(Disk { id: disks.size, x: 0.0, y: 0.0, radius: -1e-13 })
   }
 

@@ -4,6 +4,11 @@ expect enclose([circle(1.0, 2.0, 3.0)]) == circle(1.0, 2.0, 3.0)
 expect enclose([circle(0.0, 0.0, 1.0), circle(4.0, 0.0, 3.0)]) == circle(3.0, 0.0, 4.0)
 expect enclose([circle(1.0, 0.0, 1.0), circle(0.0, 0.0, 5.0)]) == circle(0.0, 0.0, 5.0)
 
+test "a circle that only just sticks out still moves the center" {
+  around = enclose([circle(0.0, 0.0, 1.0), circle(0.5 + 2e-10, 0.0, 0.5)])
+  expect (around.radius - (1.0 + 1e-10)).abs() <= 1e-14
+}
+
 test "three circles that all touch the rim" {
   around = enclose([circle(4.0, 0.0, 1.0), circle(-1.8, 2.4, 2.0), circle(-1.2, -1.6, 3.0)])
   expect around.x.abs() < 1e-12 and around.y.abs() < 1e-12 and (around.radius - 5.0).abs() < 1e-12

@@ -107,8 +107,13 @@ test "a front that loses its links still places every circle" (mix: Mix, lost_at
   rooms = radii.map(radius => max(radius / unit, least_radius))
   var front = Front.new(rooms[0], rooms[1])
   for turn in 2..rooms.size {
-    if turn == 2 + Int(lost_at) % 40 { front.candidates.clear() }
+    is_lost = turn == 2 + Int(lost_at) % 40
+    if is_lost { front.candidates.clear() }
     front.grow(rooms[turn])
+
+    // The new front starts clear of everything, so nothing can be in its way.
+    left_edge = front.circles[turn].x - rooms[turn]
+    expect not is_lost or front.circles[..turn].all(c => c.x + c.radius <= left_edge + 1e-15)
   }
 
   expect front.circles.map(circle => circle.radius) == rooms

@@ -30,6 +30,7 @@ test "a tree with no weight packs with any padding, and has no view" {
   padding = each(0.0, 4.0, 300.0, F64.max_value())
   chart = circles.pack(tree, canvas, padding)
   expect chart.circles == [none, none, none] and chart.padding == padding
+  expect chart.unit_radius == 0.0
   expect chart.zoom_to(root) is none
 }
 
@@ -107,4 +108,15 @@ test "a canvas with no room, or no end, is refused" {
   side = each(0.0, -1.0, 1e-31, 1e31, F64.infinity(), F64.nan())
   expect circles.pack(flat_tree([1.0]), Canvas { ..canvas, width: side }) fails :bad_canvas(_)
   expect circles.pack(flat_tree([1.0]), Canvas { ..canvas, height: side }) fails :bad_canvas(_)
+}
+
+fn refusal(size: Canvas, padding: F64) -> Text {
+  _ = circles.pack(flat_tree([1.0]), size, padding) catch error { return "{error}" }
+  panic("it should have been refused")
+}
+
+test "a refusal says what's wrong, with its numbers" {
+  expect refusal(Canvas { width: 0.0, height: 5.0 }, 1.0).ends_with("but it's 0 by 5")
+  expect refusal(canvas, -2.0).ends_with("but it's -2")
+  expect refusal(canvas, 300.0).contains("padding up to 299.999")
 }

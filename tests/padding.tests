@@ -38,6 +38,16 @@ test "any padding up to the most that a refusal names is accepted" (sample: Samp
   expect_rules(tree, chart)
 }
 
+test "no more than the most that a refusal names is accepted" (sample: Sample) {
+  tree = sample.tree()
+  expect circles.pack(tree, canvas, 1.000001 * most_padding(tree)) fails :too_crowded(_)
+}
+
+test "a tiny padding is kept to as closely as a large one" {
+  padding = each(1e-5, 1e-20, 1e-40)
+  expect padding <= circles.pack(flat_tree([1.0, 4.0]), canvas, padding).padding <= 1.001 * padding
+}
+
 test "a padding too small to see doesn't shrink the leaves" {
   weight = each(1e-320, 1.0, 1e300)
   tree = flat_tree([weight, 4.0 * weight])
