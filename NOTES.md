@@ -17,8 +17,11 @@ Rules about distances hold to within the tolerance that README.md states.
 
 ## Other rules that a user would notice
 - The same tree, canvas and padding always give the same chart. Siblings of equal size are placed in the order they were added.
-- A tree with no positive leaf packs to a chart with no circles, whatever its padding, and has no view to zoom to.
+- A tree with no positive leaf packs to a chart with no circles, whatever its padding, with a `unit_radius` of 0. It has no view to zoom to.
 - With no padding, a group with one member has the same circle as that member.
+- A chart that would break rule 1 or 2 is never returned. That would be a bug in the package, and `pack` panics.
+- The tolerance is between a circle and its own group. Rounding can add up against a group that's tens of thousands of levels above it, but not against the canvas.
+- A positive padding under 1e-50 of the root's radius is raised to about that.
 - A circle with less than 1e-10 of its group's radius is given up to that much room, so its gaps are wider by as much.
 - A leaf that's over 1e500 times lighter than the heaviest still has a circle, but its radius may round to zero.
 - A label whose corners just touch the rim fits. A `LabelSize` that's negative or not a number is the caller's bug, and panics.

@@ -56,27 +56,47 @@ demo/main.stet draws a larger chart as SVG. Build it with `stet build demo/main.
 | `chart.labels(view, measure)`, `chart.label(id, view, size)` | Return the labels whose boxes, centered in their circles, fit inside them and on the canvas. A group's label lies over its members, so label either the leaves or one level of groups. |
 
 ## Padding and tolerance
-- **The tolerance is 1e-12 of the canvas's longer side.** Siblings keep the padding between them, and children keep it from their parent's rim, to within that. A zoom magnifies it with everything else, and stops at `max_zoom`, which is 1e12 times.
-- **The gap is the same at every depth,** and never less than you asked for. It's nearly always within 0.1% of that. It can be a few percent more, where slightly larger leaves would rearrange a group.
+- **The tolerance is 1e-12 of the canvas's longer side.** Siblings keep the padding between them, children keep it from their parent's rim, and every circle is on the canvas, to within that. A zoom magnifies it with everything else, and stops at `max_zoom`, which is 1e12 times.
+- **The gap is the same at every depth,** and never less than you asked for. It's nearly always within 0.1% of that. It can be well over that where slightly larger leaves would rearrange a group, and the most seen in four million generated trees was 18% more, with a padding of a tenth of the canvas.
 - **Padding takes room from the leaves.** If there's none left, `pack` fails with `:too_crowded(most_padding)`. At that padding the leaves are dots, so ask for well under it.
 - **Only leaves' areas stand for weights.** A group is as large as its members need.
 
 ## How it works
-Each group's circles are placed from largest to smallest. Each is set against the two neighbors on the outer chain that are nearest to the middle, and the smallest circle around them all becomes the group's. Scaling a chart would scale its gaps too, so `pack` packs a few times to find the scale that gives your padding.
+Each group's circles are placed from largest to smallest. Each is set against the two neighbors on the outer chain that are nearest to the middle, and the smallest circle around them all becomes the group's. Scaling a chart would scale its gaps too, so `pack` packs a few times to find the scale that gives your padding. Last, it checks the finished chart, which takes 0.1 to 0.2 seconds for a million leaves.
 
 There's no limit on a tree's size or depth. On one core, a million leaves took 1 to 2 seconds with no padding and 1 to 5 with it, and up to 15 when their weights spanned 26 orders of magnitude.
 
 ## What's proved, and what's tested
-Proved, of every chart that `pack` returns:
-- Every positive leaf has exactly one circle, a leaf of weight zero has none, and the group around a circle has one too.
-- Every leaf's radius is `unit_radius` times the square root of its weight. So its area is proportional to its weight, to 1 part in 1e14, for weights from 1e-25 to 1e25 and a `unit_radius` from 1e-15 to 1e15. That `unit_radius` is positive and fills the canvas is only tested.
-- An offered label is centered in its circle as the view shows it, and its diagonal is no longer than that circle's diameter. So no point of its box is outside, beyond rounding, for boxes up to 1e29 and circles up to 1e50. Where a view puts a circle is only tested.
+### Checked on every call
+The packing itself isn't proved to be right. `pack` checks its finished chart, and panics if the check fails, which no known input makes it do. The check is proved to miss nothing, so no chart that you get breaks these rules by more than the tolerance:
+- Every two siblings are at least `chart.padding` apart, and every circle is at least that far inside its group's rim.
+- Every circle is on the canvas, with a finite center and a radius that isn't negative.
 
-It's also proved that a tree accepts exactly the nodes described above and is unchanged by a refusal, and that `pack` never refuses a valid canvas with no padding. The proofs don't rule out a panic, or show that packing ends.
+It's also checked that `chart.padding` is finite, and that `unit_radius` is positive and finite if there's a positive leaf.
 
-Only tested, on generated trees, against plain checks of every pair:
-- Siblings never overlap, children stay inside their parent, and the padding is even. Each circle is also checked for overlap with its siblings as it's placed.
-- A zoom centers its circle and fills the canvas.
-- Every label that has room is offered, and none is cut by the canvas's edge.
+### Proved
+Of `pack`:
+- Every positive leaf has exactly one circle, and a leaf of weight zero has none. A group has a circle just when one of its members does.
+- Every leaf's radius is `unit_radius` times the square root of its weight. So its area is proportional to its weight, to 1 part in 1e14, for weights from 1e-25 to 1e25 and a `unit_radius` from 1e-15 to 1e15.
+- The root's circle is centered and fills the canvas's shorter side, and `chart.padding` is at least what you asked for.
+- It refuses a bad canvas or a bad padding just when the table above says. It only says `:too_crowded` of a tree that has a positive leaf and some padding, and then names less than you asked for.
+- It always ends. Placing a circle can't run out of links or step off the chain. Its one possible panic is for a position that's too far out for the grid, or not a number. The rest of `pack` isn't proved free of panics.
 
-test/large.stet checks the gaps again on trees of 50,000 leaves.
+Of views:
+- `zoom_to` has a view of each node that has a circle, and of no other. The view centers that circle, to within the magnified tolerance. The circle spans the canvas's shorter side to 1 part in 1e12, or else it's smaller and the scale is 1e12.
+- `view.apply` is the transform that the view's fields describe, and `View {}` changes nothing. For scales from 1 to 1e12, and centers and unscaled shifts up to 1e30, it magnifies the offset between two centers as it does their radii, beyond rounding.
+
+Of labels:
+- An offered label is centered in its circle as the view shows it, and its diagonal is no longer than that circle's diameter. So no point of its box is outside, beyond rounding, for boxes up to 1e29 and circles up to 1e50. No edge of the canvas cuts it.
+- Every label that fits in that way is offered, once, in the order of the ids, and at the size that `measure` gave. For `labels`, this is proved of a `measure` that looks sizes up in any list, so it says nothing about one that has effects.
+
+It's also proved that a tree accepts exactly the nodes described above, and is unchanged by a refusal.
+
+### Only tested
+- That a valid tree passes the check, and that padding is only refused when it's more than the most that the refusal names.
+- That the packing is tight and the padding is even: each circle is just the padding from a neighbor, and `chart.padding` is close to what you asked for.
+- That equal siblings are placed in the order they were added, and that with no padding a group's only member has the group's circle.
+- That `measure` is asked once about each node that has a circle, and about no other.
+- What the packing does when a link on the chain has no room, or none has. No known tree gets there, so the tests block the links by hand.
+
+The tests compare every pair in generated charts, without the package's own check. test/large.stet measures the gaps in trees of 50,000 leaves, and test/importer.sh proves and runs the example above as a program of its own.

@@ -36,7 +36,7 @@ pub type Chart {
   pub readonly circles: List<Circle?>,
   // Every leaf's radius is this times the square root of its weight, which is what a legend needs.
   pub readonly unit_radius: F64,
-  // The gap throughout the chart, which is the padding that was asked for or a little more.
+  // The gap throughout the chart, which is the padding that was asked for or somewhat more.
   pub readonly padding: F64,
 }
   claim @canvas.is_valid()
@@ -61,6 +61,7 @@ PackError is Shown {
 
 // Lays out the tree, with the root's circle in the middle of the canvas and as large as will fit.
 // The padding is the gap between neighbors, and inside each group's rim, in the canvas's units.
+// The chart is checked before it's returned, and a bug in the packing would panic.
 pub fn pack(tree: Tree, canvas: Canvas, padding: F64 = 0.0) -> Chart fails PackError {
   // Siblings keep the padding between them, and every circle keeps it from its group's rim. The
   // packing isn't proved to do so. Its answer is checked, and a wrong one panics.
