@@ -75,8 +75,6 @@ fn compare_pairs(disks: [Disk], specks: [Disk]) -> Bool {
   claim if result { all_clear(disks, disks) and all_clear(disks, specks) }
 
   for i, a in disks {
-    invariant all_clear(disks[..i], disks[..i]) and all_clear(disks[..i], specks)
-
     if disks[..i].any(b => overlap(a, b)) or specks.any(b => overlap(a, b)) { return false }
   }
 

@@ -113,22 +113,12 @@ proof fn splice_keeps_ring(
     if after[at] is some(around) {
       is_on(after, around.next) and renumbered.steps(at, around.next) == 1
     }
-  } by {
-    if at < before.size and at != link.from and before[at] is some(was) {
-      prove numbering.steps(link.to, at) < kept - 1
-      prove numbering.steps(link.to, was.next) == numbering.steps(link.to, at) + 1
-    }
   }
 
   // Each one's previous is a step behind.
   prove every at in 0..after.size {
     if after[at] is some(around) {
       is_on(after, around.previous) and renumbered.steps(around.previous, at) == 1
-    }
-  } by {
-    if at < before.size and at != link.to and before[at] is some(was) {
-      prove numbering.steps(link.to, at) > 0
-      prove numbering.steps(link.to, was.previous) == numbering.steps(link.to, at) - 1
     }
   }
 }
