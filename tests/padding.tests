@@ -43,6 +43,14 @@ test "no more than the most that a refusal names is accepted" (sample: Sample) {
   expect circles.pack(tree, canvas, 1.000001 * most_padding(tree)) fails :too_crowded(_)
 }
 
+test "leaves aren't shrunk to dots at one padding, when they have room at the next" {
+  // Over a wide range of scales, this tree is only just too large for a padding of 82.
+  tree = flat_tree([5.0, 1.0, 1.0, 117.0, 1.0, 1.0, 3.0, 1.0, 1.0, 1.0, 1.0, 1.0, 28.0])
+  chart = circles.pack(tree, canvas, 82.0)
+  expect chart.unit_radius >= circles.pack(tree, canvas, 83.0).unit_radius
+  expect_rules(tree, chart)
+}
+
 test "a tiny padding is kept to as closely as a large one" {
   padding = each(1e-5, 1e-20, 1e-40)
   expect padding <= circles.pack(flat_tree([1.0, 4.0]), canvas, padding).padding <= 1.001 * padding
