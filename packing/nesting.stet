@@ -41,6 +41,15 @@ pub fn Arrangement.padding_at(self, radius: F64) -> F64 {
 pub fn arrange(tree: Tree, padding: F64, radius: F64) -> Arrangement {
   claim if padding == 0.0 { result.gap == 0.0 }
 
+  // Leaves aren't left small for no reason. The root is within 0.1% of the radius that gives just
+  // this padding, or else leaves that are at most 0.1% larger would leave too little.
+  claim if padding > 0.0 and result.padding_at(radius) >= padding {
+    result.radius() >= min(radius / padding, 1e50) * (1.0 - 0.001) or any larger: F64 {
+      larger * (1.0 - 0.001) <= result.scale < larger
+        and not arrange_at(tree, members_by_id(tree), larger, 1.0).padding_at(radius) >= padding
+    }
+  }
+
   members = members_by_id(tree)
 
   // At this scale the heaviest leaf has a radius of 1, so no weight is too large to work with.
