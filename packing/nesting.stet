@@ -11,9 +11,14 @@ const least_leaf_radius = 1e-6
 // The root isn't made more gaps wide than this, so that a tiny padding can't overflow a float.
 const most_root_radius = 1e50
 
-// The search for a scale stops when it's within this share of its target, or out of attempts.
+// The search for a scale stops when it's within this share of its target.
 const close_enough = 0.001
-const max_attempts = 24
+
+// Guesses can creep along without closing in, so after this many the search only halves its range.
+const max_guesses = 24
+
+// The widest range, from `least_leaf_radius` to `most_root_radius`, needs under 200 halvings.
+const max_halvings = 256
 
 // The lengths here are in units of their own, and only their proportions matter.
 pub data Arrangement {
@@ -67,30 +72,35 @@ pub fn arrange(tree: Tree, padding: F64, radius: F64) -> Arrangement {
   target = min(radius / padding, most_root_radius)
   growth = (target - bare_radius) * (1.0 - close_enough / 2.0)
 
-  // At the high end, the leaves alone would cover all of the root's area.
-  var low = best.scale
-  var high = target * base_scale / weights.sum(weight => weight / heaviest).sqrt()
-  var scale = high * growth / target
-  for _ in 0..max_attempts {
-    if not low < scale < high { scale = (low + high) / 2.0 }
+  // At the ceiling, the leaves alone would cover all of the root's area.
+  ceiling = target * base_scale / weights.sum(weight => weight / heaviest).sqrt()
+  var low = best.scale, high = ceiling
+  var scale = ceiling * growth / target
+  for turn in 0..max_guesses + max_halvings {
+    invariant identical(low, best.scale)
+    invariant if high < ceiling {
+      not arrange_at(tree, members, high, 1.0).padding_at(radius) >= padding
+    }
+
+    if turn >= max_guesses or not low < scale < high { scale = (low + high) / 2.0 }
     attempt = arrange_at(tree, members, scale, 1.0)
     reached = attempt.radius()
     if attempt.padding_at(radius) >= padding {
       best = attempt
       low = scale
-      if reached >= target * (1.0 - close_enough) { break }
+      if reached >= target * (1.0 - close_enough) { return best }
     } else {
       high = scale
     }
 
     // The radius jumps wherever a group is rearranged, so it may never come close to the target.
-    if low >= high * (1.0 - close_enough) { break }
+    if high < ceiling and high * (1.0 - close_enough) <= low < high { return best }
 
     // Apart from those jumps, it grows almost in proportion to the scale.
     scale *= growth / (reached - bare_radius)
   }
 
-  best
+  panic("halving narrows any range of scales")
 }
 
 // Returns, for each node, its children that have weight.

@@ -43,11 +43,11 @@ test "no more than the most that a refusal names is accepted" (sample: Sample) {
   expect circles.pack(tree, canvas, 1.000001 * most_padding(tree)) fails :too_crowded(_)
 }
 
-test "leaves aren't shrunk to dots at one padding, when they have room at the next" {
+test "leaves that have room aren't shrunk to dots" {
   // Over a wide range of scales, this tree is only just too large for a padding of 82.
   tree = flat_tree([5.0, 1.0, 1.0, 117.0, 1.0, 1.0, 3.0, 1.0, 1.0, 1.0, 1.0, 1.0, 28.0])
   chart = circles.pack(tree, canvas, 82.0)
-  expect chart.unit_radius >= circles.pack(tree, canvas, 83.0).unit_radius
+  expect 82.0 <= chart.padding <= 82.083 and circle_of(chart, 4).radius > 56.0
   expect_rules(tree, chart)
 }
 
