@@ -1,4 +1,5 @@
 import circles { Canvas, Chart, Circle, Id, Tree, root }
+import random
 import ./rules { children, circle_of, expect_rules, is_on_canvas, tolerance }
 import ./samples { Sample, flat_tree }
 
@@ -119,4 +120,13 @@ test "a refusal says what's wrong, with its numbers" {
   expect refusal(Canvas { width: 0.0, height: 5.0 }, 1.0).ends_with("but it's 0 by 5")
   expect refusal(canvas, -2.0).ends_with("but it's -2")
   expect refusal(canvas, 300.0).contains("padding up to 299.999")
+}
+
+// Comparing every pair of these would run far past a test's time limit.
+test "a table whose first column dwarfs the rest packs as quickly as any other" {
+  var rng = random.new(1)
+  weights =
+    List.filled_by(500 * 500, i => (if i % 500 == 0 { 1e16 } else { 1.0 }) * (1.0 + rng.float()))
+  chart = circles.pack(flat_tree(weights), canvas)
+  expect chart.circles.all(slot => slot is not none)
 }
