@@ -14,6 +14,9 @@ type Axis = x | y
 // It's the line on which this coordinate has this value.
 type Line { axis: Axis, at: F64 }
 
+// A disk that crosses the line is on both sides.
+type Division { line: Line, before: List<Disk>, after: List<Disk> }
+
 // Up to this many disks, comparing every pair is quicker than dividing them.
 const few = 48
 
@@ -44,25 +47,36 @@ pub fn are_apart(all: [Disk]) -> Bool {
   disks_are_clear(all.filter(disk => disk.radius > 0.0), all.filter(disk => disk.radius <= 0.0))
 }
 
-// Draws a line through the disks, and checks each side. One that crosses the line is on both sides.
+// Draws a line through the disks, and checks each side.
 fn disks_are_clear(disks: [Disk], specks: [Disk]) -> Bool {
   claim if result { all_clear(disks, disks) and all_clear(disks, specks) }
   decreases disks.size
 
   // allow(deep-input): each level has under 7/8 of the disks, so a billion take about 150 levels.
-  if disks.size > few {
-    for line in dividing_lines(disks) {
-      (before, after) = (line.before(disks), line.after(disks))
-      if not is_less_work(before.size, after.size, disks.size) { continue }
-
-      proof sides_cover(line, disks, disks)
-      proof sides_cover(line, disks, specks)
-      return disks_are_clear(before, line.before(specks))
-        and disks_are_clear(after, line.after(specks))
-    }
+  if disks.size > few and divide(disks) is some(Division { line, before, after }) {
+    proof sides_cover(line, disks, disks)
+    proof sides_cover(line, disks, specks)
+    return disks_are_clear(before, line.before(specks))
+      and disks_are_clear(after, line.after(specks))
   }
 
   compare_pairs(disks, specks)
+}
+
+// Finds a line whose two sides are less work to check than the whole.
+fn divide(disks: [Disk]) -> Division? {
+  claim if result is some(Division { line, before, after }) {
+    identical(before, line.before(disks))
+      and identical(after, line.after(disks))
+      and max(before.size, after.size) < disks.size
+  }
+
+  for line in dividing_lines(disks) {
+    (before, after) = (line.before(disks), line.after(disks))
+    if is_less_work(before.size, after.size, disks.size) { return Division { line, before, after } }
+  }
+
+  none
 }
 
 spec fn all_clear(these: [Disk], those: [Disk]) -> Bool {

@@ -49,6 +49,28 @@ test "it agrees with a search of every pair" (seed: u32) {
   }
 }
 
+// Disks that aren't divided are compared in pairs, which takes quadratic time.
+test "disks that don't overlap are divided, whichever of them stray from the crowd" (
+  extra: u8,
+  seed: u32,
+) {
+  var rng = random.new(seed)
+  crowd = lattice(8, 7 + Int(extra) / 4)
+  for period in 2..=30 {
+    for first in 0..period {
+      var disks = copy crowd
+
+      // The crowd fits in a square of 1/8, so moves of that length keep the disks apart.
+      for id in first..disks.size by period {
+        disks[id].x += F64(rng.between(-7, 7)) / 8.0
+        disks[id].y += F64(rng.between(-7, 7)) / 8.0
+      }
+
+      expect divide(disks) is not none
+    }
+  }
+}
+
 // Comparing every pair of these would run far past a test's time limit.
 test "long rows, and crowds of specks, are checked quickly" {
   var disks = List<Disk>()
