@@ -71,9 +71,14 @@ fn divide(disks: [Disk]) -> Division? {
       and max(before.size, after.size) < disks.size
   }
 
-  for line in dividing_lines(disks) {
-    (before, after) = (line.before(disks), line.after(disks))
-    if is_less_work(before.size, after.size, disks.size) { return Division { line, before, after } }
+  // A sample is quicker to sort, but the caller's order may make it unlike the rest.
+  for stride in [disks.size.isqrt(), 1] {
+    for line in dividing_lines(disks, stride) {
+      (before, after) = (line.before(disks), line.after(disks))
+      if is_less_work(before.size, after.size, disks.size) {
+        return Division { line, before, after }
+      }
+    }
   }
 
   none
@@ -111,19 +116,19 @@ fn is_less_work(before: Size, after: Size, whole: Size) -> Bool {
 
 // Returns lines to try, best first. The first nearly always does, but it may run along a row of
 // disks and so cross them all. Only the speed depends on these.
-fn dividing_lines(disks: [Disk]) -> List<Line> {
-  require disks.size > 0
+fn dividing_lines(disks: [Disk], stride: Size) -> List<Line> {
+  require 0 < stride <= disks.size
 
-  (across, down) = (quartiles(disks, :x), quartiles(disks, :y))
+  (across, down) = (quartiles(disks, stride, :x), quartiles(disks, stride, :y))
   is_wide = across[2].at - across[0].at >= down[2].at - down[0].at
   (long, short) = if is_wide { (across, down) } else { (down, across) }
   [long[1], short[1], long[0], long[2], short[0], short[2]]
 }
 
-// Returns lines that divide a sample of the centers into quarters.
-fn quartiles(disks: [Disk], axis: Axis) -> [Line; 3] {
-  count = disks.size.isqrt()
-  var sample = List.filled_by(count, i => disks[i * count].along(axis))
+// Returns lines that divide a sample of the centers into quarters. It takes one from each stride.
+fn quartiles(disks: [Disk], stride: Size, axis: Axis) -> [Line; 3] {
+  count = disks.size / stride
+  var sample = List.filled_by(count, i => disks[i * stride].along(axis))
   sample.sort()
   [
     Line { axis, at: sample[count / 4] },
