@@ -6,6 +6,7 @@ part zoom_proofs
 
 import ./checks/spacing { is_well_spaced, members_are_inside, siblings_are_apart }
 import ./packing/geometry
+import ./packing/grid
 import ./packing/nesting { Arrangement }
 import ./tree as trees
 
@@ -128,6 +129,10 @@ pub fn pack(tree: Tree, canvas: Canvas, padding: F64 = 0.0) -> Chart fails PackE
   claim if canvas.is_valid() and padding == 0.0 { succeeds }
   claim terminates
 
+  // No index can be out of range. It can only panic at one of these checks for a bug, or for want
+  // of stack.
+  claim never panics except [pack, nesting.never_narrowed, grid.has_no_cell, "deep recursion"]
+
   if not canvas.is_valid() { fail :bad_canvas(canvas) }
   if not (padding.is_finite() and padding >= 0.0) { fail :bad_padding(padding) }
 
@@ -160,7 +165,11 @@ fn scale_to_fit(
   arrangement: Arrangement,
   canvas: Canvas,
 ) -> (List<Circle?>, F64) {
-  proved require has_weight.size == tree.nodes.size
+  proved require has_weight.size == tree.nodes.size, arrangement.circles.size == tree.nodes.size
+  proved require every id, node in tree.nodes {
+    if has_weight[id] and node.parent is some(parent) { has_weight[parent] }
+  }
+
   claim result.0.size == tree.nodes.size
   claim every id, slot in result.0 { (slot is not none) == has_weight[id] }
   claim every id, slot in result.0 { is_to_scale(slot, tree.nodes[id], result.1) }

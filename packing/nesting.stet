@@ -29,7 +29,7 @@ pub data Arrangement {
   // These are indexed by id. Each center is measured from the center of the node's parent. A node
   // with no weight has a placeholder.
   circles: List<Circle>,
-}
+} where circles.size > 0
 
 pub fn Arrangement.radius(self) -> F64 { @circles[root].radius }
 
@@ -41,9 +41,10 @@ pub fn Arrangement.padding_at(self, radius: F64) -> F64 {
 }
 
 // Returns an arrangement that has this padding, or a little more, when its root is scaled to this
-// radius. If there isn't room for that, it returns the one with the most padding. The tree has to
-// have a positive leaf.
+// radius. If there isn't room for that, it returns the one with the smallest leaves.
 pub fn arrange(tree: Tree, padding: F64, radius: F64) -> Arrangement {
+  proved require tree.has_positive_leaf()
+  claim result.circles.size == tree.nodes.size
   claim if padding == 0.0 { result.gap == 0.0 }
 
   // Leaves aren't left small for no reason. The root is within 0.1% of the radius that gives just
@@ -100,11 +101,18 @@ pub fn arrange(tree: Tree, padding: F64, radius: F64) -> Arrangement {
     scale *= growth / (reached - bare_radius)
   }
 
-  panic("halving narrows any range of scales")
+  never_narrowed()
 }
+
+pub fn never_narrowed() -> never { panic("halving narrows any range of scales") }
 
 // Returns, for each node, its children that have weight.
 fn members_by_id(tree: Tree) -> List<List<Id>> {
+  claim result.size == tree.nodes.size
+  claim every group in result {
+    every id in group { id < tree.nodes.size }
+  }
+
   has_weight = tree.has_weight_by_id()
   var members = List.filled(tree.nodes.size, List<Id>())
   for id, node in tree.nodes {
@@ -115,6 +123,13 @@ fn members_by_id(tree: Tree) -> List<List<Id>> {
 }
 
 fn arrange_at(tree: Tree, members: [List<Id>], scale: F64, gap: F64) -> Arrangement {
+  proved require members.size == tree.nodes.size
+  proved require every group in members {
+    every id in group { id < tree.nodes.size }
+  }
+
+  claim result.circles.size == tree.nodes.size
+
   var circles = List.filled(tree.nodes.size, Circle { x: 0.0, y: 0.0, radius: 0.0 })
 
   // Children come after their parents, so going backward sizes them first.
@@ -132,6 +147,8 @@ fn arrange_at(tree: Tree, members: [List<Id>], scale: F64, gap: F64) -> Arrangem
 
 // Sets the members' centers, and returns the radius of their group.
 fn pack_group(edit circles: [Circle], members: [Id], gap: F64) -> F64 {
+  proved require members.size > 0, every id in members { id < circles.size }
+
   // Each member brings half of the gap, and the group's rim brings the other half.
   packed = pack_siblings(members.map(id => circles[id].radius + gap / 2.0))
   around = enclose(packed)
