@@ -363,7 +363,7 @@ spec fn is_on_canvas(circle: Circle, canvas: Canvas) -> Bool {
 
 // The view shows the circle in the middle of the canvas, to within the magnified tolerance.
 pub spec fn is_centered(view: View, circle: Circle, canvas: Canvas) -> Bool {
-  tolerance = 1e-12 * max(canvas.width, canvas.height) * max(view.scale, 1.0)
+  tolerance = 2e-15 * max(canvas.width, canvas.height) * max(view.scale, 1.0)
   shown = view.apply(circle)
   (shown.x - canvas.width / 2.0).abs() <= tolerance
     and (shown.y - canvas.height / 2.0).abs() <= tolerance

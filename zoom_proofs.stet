@@ -12,5 +12,5 @@ proof fn lies_near_canvas(circle: Circle, canvas: Canvas) {
 proof fn centering_is_close(at: F64, length: F64, side: F64, scale: F64) {
   require 1e-30 <= length <= side, side <= 1e30, at.abs() <= 2.0 * side, 0.0 < scale <= 1e12
   claim (scale * at + (length / 2.0 - scale * at) - length / 2.0).abs()
-    <= 1e-12 * side * max(scale, 1.0)
+    <= 2e-15 * side * max(scale, 1.0)
 }
