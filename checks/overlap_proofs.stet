@@ -48,10 +48,10 @@ proof fn beyond_reach(a: Disk, b: Disk) {
   }
 
   root_keeps_order(dx * dx + dy * dy, reach)
-  same_both_wy1s(a.x, a.y, b.x, b.y)
+  same_both_ways(a.x, a.y, b.x, b.y)
 }
 
-proof fn same_both_wy1s(x1: F64, y1: F64, x2: F64, y2: F64) {
+proof fn same_both_ways(x1: F64, y1: F64, x2: F64, y2: F64) {
   require x1.abs() <= 2.0, y1.abs() <= 2.0, x2.abs() <= 2.0, y2.abs() <= 2.0
 
   spec there = (x1 - x2) * (x1 - x2) + (y1 - y2) * (y1 - y2)
