@@ -57,8 +57,8 @@ demo/main.stet draws a larger chart as SVG. Build it with `stet build demo/main.
 
 ## Padding and tolerance
 - **The tolerance is 1e-12 of the canvas's longer side.** Siblings keep the padding between them, children keep it from their parent's rim, and every circle is on the canvas, to within that. A zoom magnifies it with everything else, and stops at `max_zoom`, which is 1e12 times.
-- **The gap is the same at every depth,** and never less than you asked for. It's nearly always within 0.1% of that. It can be well over that where slightly larger leaves would rearrange a group, and the most seen in four million generated trees was 18% more, with a padding of a tenth of the canvas.
-- **Padding takes room from the leaves.** If there's none left, `pack` fails with `:too_crowded(most_padding)`. At that padding the leaves are dots, so ask for well under it.
+- **The gap is the same at every depth,** and never less than you asked for. It's nearly always within 0.1% of that. It can be well over that where slightly larger leaves would rearrange a group, and the most seen in four million generated charts was 15% more. The leaves are then smaller than they might be, so a slightly different padding may give much larger ones.
+- **Padding takes room from the leaves.** If there's none left, `pack` fails with `:too_crowded(most_padding)`. That's the padding at which the leaves are dots, so ask for well under it. It's the most that `pack` accepts, though another arrangement might have room for more.
 - **Only leaves' areas stand for weights.** A group is as large as its members need.
 
 ## How it works
@@ -74,20 +74,22 @@ The packing itself isn't proved to be right. `pack` checks its finished chart, a
 
 It's also checked that `chart.padding` is finite, and that `unit_radius` is positive and finite if there's a positive leaf.
 
+The search for the leaves' size panics sooner than give up, which no known input makes it do. It's proved to return only when the gap is within about 0.1% of your padding, or when leaves at most 0.1% larger would leave too little. Much larger ones may still fit. A padding under 1e-50 of the root's radius counts as that much.
+
 ### Proved
 Of `pack`:
 - Every positive leaf has exactly one circle, and a leaf of weight zero has none. A group has a circle just when one of its members does.
 - Every leaf's radius is `unit_radius` times the square root of its weight. So its area is proportional to its weight, to 1 part in 1e14, for weights from 1e-25 to 1e25 and a `unit_radius` from 1e-15 to 1e15.
 - The root's circle is centered and fills the canvas's shorter side, and `chart.padding` is at least what you asked for.
 - It refuses a bad canvas or a bad padding just when the table above says. It only says `:too_crowded` of a tree that has a positive leaf and some padding, and then names less than you asked for.
-- It always ends. Placing a circle can't run out of links or step off the chain. Its one possible panic is for a position that's too far out for the grid, or not a number. The rest of `pack` isn't proved free of panics.
+- It always ends, and placing a circle can't run out of links or step off the chain. It can only panic at the checks above, on a position that's too far out for the grid or not a number, or by running out of stack or memory. This assumes that Stet's library works as it says.
 
 Of views:
-- `zoom_to` has a view of each node that has a circle, and of no other. The view centers that circle, to within the magnified tolerance. The circle spans the canvas's shorter side to 1 part in 1e12, or else it's smaller and the scale is 1e12.
+- `zoom_to` has a view of each node that has a circle, and of no other. The view centers that circle, to within 2e-15 of the canvas's longer side, magnified by the zoom. That's 0.2% of it at `max_zoom`. The circle spans the canvas's shorter side to 1 part in 1e12, or else it's smaller and the scale is 1e12.
 - `view.apply` is the transform that the view's fields describe, and `View {}` changes nothing. For scales from 1 to 1e12, and centers and unscaled shifts up to 1e30, it magnifies the offset between two centers as it does their radii, beyond rounding.
 
 Of labels:
-- An offered label is centered in its circle as the view shows it, and its diagonal is no longer than that circle's diameter. So no point of its box is outside, beyond rounding, for boxes up to 1e29 and circles up to 1e50. No edge of the canvas cuts it.
+- An offered label is centered in its circle as the view shows it, and its diagonal is no longer than that circle's diameter. So no point of its box is outside by more than 1e-13 of the radius plus 1e-19 of a unit, for boxes up to 1e29 and circles up to 1e50. No edge of the canvas cuts it.
 - Every label that fits in that way is offered, once, in the order of the ids, and at the size that `measure` gave. For `labels`, this is proved of a `measure` that looks sizes up in any list, so it says nothing about one that has effects.
 
 It's also proved that a tree accepts exactly the nodes described above, and is unchanged by a refusal.
@@ -95,6 +97,7 @@ It's also proved that a tree accepts exactly the nodes described above, and is u
 ### Only tested
 - That a valid tree passes the check, and that padding is only refused when it's more than the most that the refusal names.
 - That the packing is tight and the padding is even: each circle is just the padding from a neighbor, and `chart.padding` is close to what you asked for.
+- That the check is quick, whatever the order of a group's members.
 - That equal siblings are placed in the order they were added, and that with no padding a group's only member has the group's circle.
 - That `measure` is asked once about each node that has a circle, and about no other.
 - What the packing does when a link on the chain has no room, or none has. No known tree gets there, so the tests block the links by hand.
