@@ -131,7 +131,12 @@ pub fn pack(tree: Tree, canvas: Canvas, padding: F64 = 0.0) -> Chart fails PackE
 
   // No index can be out of range. It can only panic at one of these checks for a bug, or for want
   // of stack.
-  claim never panics except [pack, nesting.never_narrowed, grid.has_no_cell, "deep recursion"]
+  claim never panics except [
+    bad_packing,
+    nesting.never_narrowed,
+    grid.has_no_cell,
+    "deep recursion",
+  ]
 
   if not canvas.is_valid() { fail :bad_canvas(canvas) }
   if not (padding.is_finite() and padding >= 0.0) { fail :bad_padding(padding) }
@@ -147,16 +152,18 @@ pub fn pack(tree: Tree, canvas: Canvas, padding: F64 = 0.0) -> Chart fails PackE
 
   (circles, unit_radius) = scale_to_fit(tree, has_weight, arrangement, canvas)
   if not (gap.is_finite() and unit_radius.is_finite() and unit_radius > 0.0) {
-    panic("the packing has no usable scale")
+    bad_packing("has no usable scale")
   }
 
-  if not canvas.holds_all(circles) { panic("the packing left a circle off the canvas") }
+  if not canvas.holds_all(circles) { bad_packing("left a circle off the canvas") }
   if not is_well_spaced(tree, circles, gap, max(canvas.width, canvas.height)) {
-    panic("the packing left a circle too close to a sibling, or to its group's rim")
+    bad_packing("left a circle too close to a sibling, or to its group's rim")
   }
 
   Chart { canvas, circles, unit_radius, padding: gap }
 }
+
+fn bad_packing(fault: Str) -> never { panic("the packing {fault}") }
 
 // Returns each node's circle on the canvas, and the radius of a leaf of weight 1.
 fn scale_to_fit(
