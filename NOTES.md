@@ -1,7 +1,7 @@
 # Notes
 
 ## Open questions about the spec
-- **What if the padding can't fit?** A thousand circles can't be 20 apart on a canvas of 100. Packing fails and names the most padding that it accepts. It doesn't quietly use less. That's the gap when the leaves are dots, and larger leaves sometimes pack with up to 8% more, so a chart's own `padding` may be refused if it's asked for. Should `pack` search other sizes before it refuses? That would be slower, and could still miss one.
+- **What if the padding can't fit?** A thousand circles can't be 20 apart on a canvas of 100. Packing fails and names the most padding that it accepts. It doesn't quietly use less. That's the gap when the leaves are dots, and larger leaves have packed with up to 8% more, so a chart's own `padding` may be refused if it's asked for. Should `pack` search other sizes before it refuses? That would be slower, and could still miss one.
 - **Is the padding exact?** Leaf areas, even gaps and a full canvas can't always all be exact, since a small change of scale can rearrange a group. The padding gives way, and only upward: the chart has one gap throughout, which is at least what was asked, and reports it. The search for a scale stops at the first rearrangement that it closes in on, so with a padding near the most that fits, leaves have had a fifth of the radius that one more unit of padding gives them. Is it worth packing more times to look past that?
 - **How tight must a small group be?** The spec doesn't say, and the front isn't the best for every count. Nine equal leaves cover 45% of their group, which is as large as for thirteen, where seven cover 78%. Trying several orders for small groups would be tighter, and would change most charts.
 - **Who knows a label's size?** The package has no fonts, so the caller measures each label.
