@@ -1,23 +1,29 @@
 # Notes
 
 ## Open questions about the spec
-- **What if the padding can't fit?** A thousand circles can't be 20 apart on a canvas of 100. Packing fails and names the most padding that it accepts. It doesn't quietly use less. That's the gap when the leaves are dots, and larger leaves have packed with up to 8% more, so a chart's own `padding` may be refused if it's asked for. Should `pack` search other sizes before it refuses? That would be slower, and could still miss one.
-- **Is the padding exact?** Leaf areas, even gaps and a full canvas can't always all be exact, since a small change of scale can rearrange a group. The padding gives way, and only upward: the chart has one gap throughout, which is at least what was asked, and reports it. The search for a scale stops at the first rearrangement that it closes in on, so with a padding near the most that fits, leaves have had a fifth of the radius that one more unit of padding gives them. Is it worth packing more times to look past that?
-- **How tight must a small group be?** The spec doesn't say, and the front isn't the best for every count. Nine equal leaves cover 45% of their group, which is as large as for thirteen, where seven cover 78%. Trying several orders for small groups would be tighter, and would change most charts.
-- **Who knows a label's size?** The package has no fonts, so the caller measures each label.
+- **Is the start's own total a candidate for the cut-off?** It's taken to be. So a start that has to stay closed usually reports its total as the cut-off, and not infinity. The circles are the same either way.
+- **How does a reader get into a crowd of equal leaves?** A cut-off can't part equal totals. So opening the rest circle of 10,000 equal leaves, at a padding or a radius that they can't all have, gives one closed circle again. Only less padding or a smaller radius shows them. Should such a crowd be split by id?
+- **Which tree is "that tree" for a rest circle?** It's taken to be any tree that begins with the very nodes that the overview was made from. So a rest circle can still be opened after nodes are added, and it keeps its members, but it's refused by a tree that was rebuilt with another name or weight.
 
 ## Rules that must always hold
 1. No two circles in the same group overlap, or come closer than the padding I asked for.
 2. Every circle stays inside its group's, with the padding to spare, and the whole chart is on my canvas.
 3. A leaf with twice the weight has twice the area, whichever groups the two are in.
-4. Every leaf with a positive weight has exactly one circle.
+4. In a plain chart, every leaf with a positive weight has exactly one circle.
 5. I'm never offered a label that sticks out of its circle.
 6. Zooming to a group puts it in the middle of the canvas, as large as will fit.
+7. In an overview, every positive leaf within the start is counted in exactly one solid circle.
+8. A solid circle with twice the total has twice the area, whatever its kind.
+9. An overview's circles keep rules 1, 2, 5 and 6, as any chart's do.
 
 Rules about distances hold to within the tolerance that README.md states.
 
 ## Other rules that a user would notice
 - The same tree, canvas and padding always give the same chart. Siblings of equal size are placed in the order they were added.
+- Padding that can't fit is refused, and never quietly reduced. No other sizes are tried first, though larger leaves have packed with up to 8% more, so a chart's own `padding` may be refused if it's asked for.
+- The search for a scale stops at the first rearrangement that it closes in on. With a padding near the most that fits, leaves have had a fifth of the radius that one more unit of padding gives them.
+- A small group isn't always as tight as it could be. Nine equal leaves cover 45% of their group, where seven cover 78%.
+- The package has no fonts, so the caller measures each label.
 - A tree with no positive leaf packs to a chart with no circles, whatever its padding, with a `unit_radius` of 0. It has no view to zoom to.
 - With no padding, a group with one member has the same circle as that member.
 - A chart that would break rule 1 or 2 is never returned. That would be a bug in the package, and `pack` panics.
@@ -26,3 +32,9 @@ Rules about distances hold to within the tolerance that README.md states.
 - A circle with less than 1e-10 of its group's radius is given up to that much room, so its gaps are wider by as much.
 - A leaf that's over 1e500 times lighter than the heaviest still has a circle, but its radius may round to zero.
 - A label whose corners just touch the rim fits. A `LabelSize` that's negative or not a number is the caller's bug, and panics.
+- A total is its members' totals added up as floats, in id order. So leaves of 0.1 and 0.2 make a group that isn't small at a cut-off of 0.30000000000000004.
+- An overview's circles are in the order of their ids, and a rest circle comes just after its group. It's placed before any sibling of its own size.
+- A closed start has no gaps, so it fits any padding, and reports the padding that was asked for as its gap.
+- A start with no weight has a `unit_radius` of 0, whatever the padding. A smallest radius gives it an infinite cut-off.
+- Totals below the last level are candidates for the cut-off too. Zero isn't one.
+- An opened rest circle is an open or closed group with its group's id, and stands for that group. To open it again, keep the start, since that id would open the whole group.
