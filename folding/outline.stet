@@ -1,0 +1,61 @@
+// Works out what lies within an overview's start, and how heavy it is. None of this depends on the
+// cut-off.
+
+import ../tree { Id, Tree }
+
+// The lists are indexed by id. They leave out a node that has no weight, or is outside the start.
+pub data Outline {
+  start: Id,
+  // How many levels each node lies below the start. It's none for a node that's left out.
+  depths: List<Size?>,
+  // Each group's members, in id order.
+  members: List<List<Id>>,
+  // The weight of all the leaves at or below each node. It's infinite if that overflows, and zero
+  // for a node that's left out.
+  totals: List<F64>,
+}
+
+pub fn Outline.new(tree: Tree, start: Id) -> Outline {
+  depths = depths_below(tree, start)
+  var members = List.filled(tree.nodes.size, List<Id>())
+  for id, node in tree.nodes {
+    if id != start and depths[id] is not none and node.parent is some(parent) {
+      members[parent].push(id)
+    }
+  }
+
+  // Members come after their groups, so going backward totals them first.
+  var totals = List.filled(tree.nodes.size, 0.0)
+  for id, node in reverse tree.nodes {
+    if depths[id] is none { continue }
+    totals[id] = match node.kind {
+      :leaf(weight) => weight
+      :group => members[id].sum(member => totals[member])
+    }
+  }
+
+  Outline { start, depths, members, totals }
+}
+
+fn depths_below(tree: Tree, start: Id) -> List<Size?> {
+  has_weight = tree.has_weight_by_id()
+  var depths = List<Size?>()
+  for id, node in tree.nodes {
+    depths.push(
+      if not has_weight[id] {
+        none
+      } else if id == start {
+        0
+      } else if node.parent is some(parent) and depths[parent] is some(depth) {
+        depth + 1
+      } else {
+        none
+      }
+    )
+  }
+
+  depths
+}
+
+// Returns the start's total, which is at least as large as any other.
+pub fn Outline.total(self) -> F64 { @totals[@start] }
