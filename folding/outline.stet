@@ -59,3 +59,14 @@ fn depths_below(tree: Tree, start: Id) -> List<Size?> {
 
 // Returns the start's total, which is at least as large as any other.
 pub fn Outline.total(self) -> F64 { @totals[@start] }
+
+pub fn Outline.is_small(self, id: Id, cut_off: F64) -> Bool { @totals[id] < cut_off }
+
+// The small members of a group that share one circle. They're in id order.
+pub type Rest { pub readonly group: Id, pub readonly members: List<Id> }
+
+Rest is Equal
+
+internal fn Outline.rest(self, group: Id, take members: List<Id>) -> Rest {
+  Rest { group, members }
+}

@@ -1,0 +1,80 @@
+// Decides which circles an overview has at one cut-off, before any of them is placed.
+
+import ../tree { Id, Tree }
+import ./outline { Outline, Rest }
+
+pub type BubbleKind = leaf | open | closed | rest(Rest)
+
+// A solid circle has nothing inside, and is as large as a leaf of its total.
+pub fn BubbleKind.is_solid(self) -> Bool { self is not :open }
+
+// One circle to be. `parent` is the position of the open group that it lies in.
+pub data Piece { kind: BubbleKind, id: Id, parent: Size?, total: F64 }
+
+pub data Folding {
+  // These are in id order, and a rest circle comes just after its group.
+  pieces: List<Piece>,
+  // For each id, the position of the piece that stands for it.
+  stand_ins: List<Size?>,
+}
+
+pub fn fold(tree: Tree, outline: Outline, cut_off: F64, levels: Int?) -> Folding {
+  var pieces = List<Piece>(), stand_ins = List<Size?>()
+  for id, node in tree.nodes {
+    parent = if node.parent is some(group) { stand_ins[group] } else { none }
+    stand_ins.push(
+      if outline.depths[id] is none {
+        none
+      } else if parent is some(at) and pieces[at].kind.is_solid() {
+        at
+      } else if parent is some(at) and outline.is_small(id, cut_off) and has_rest(pieces, at) {
+        at + 1
+      } else {
+        kind: BubbleKind = match node.kind {
+          :leaf(_) => :leaf
+          :group => if is_closed(outline, id, cut_off, levels) { :closed } else { :open }
+        }
+
+        at = pieces.size
+        pieces.push(Piece { kind, id, parent, total: outline.totals[id] })
+        if kind is :open and rest_of(outline, id, at, cut_off) is some(rest) { pieces.push(rest) }
+        at
+      }
+    )
+  }
+
+  Folding { pieces, stand_ins }
+}
+
+fn is_closed(outline: Outline, group: Id, cut_off: F64, levels: Int?) -> Bool {
+  (levels is some(last) and outline.depths[group] == last)
+    or outline.members[group].all(id => outline.is_small(id, cut_off))
+}
+
+// Returns the rest circle of the open group at this position, if it has two or more small members.
+fn rest_of(outline: Outline, group: Id, at: Size, cut_off: F64) -> Piece? {
+  members = outline.members[group].filter(id => outline.is_small(id, cut_off))
+  if members.size < 2 { return none }
+
+  // A part of a sum, in the same order, can't overflow if the whole doesn't.
+  total = members.sum(id => outline.totals[id])
+  Piece { kind: :rest(outline.rest(group, members)), id: group, parent: at, total }
+}
+
+fn has_rest(pieces: [Piece], at: Size) -> Bool {
+  at + 1 < pieces.size and pieces[at + 1].kind is :rest(_)
+}
+
+// Returns the number of positive leaves in each piece.
+pub fn Folding.leaf_counts(self, tree: Tree) -> List<Size> {
+  var counts: List<Size> = List.filled(@pieces.size, 0)
+  for id, node in tree.nodes {
+    if node.kind is :leaf(_) and @stand_ins[id] is some(at) { counts[at] += 1 }
+  }
+
+  for at, piece in reverse @pieces {
+    if piece.parent is some(parent) { counts[parent] += counts[at] }
+  }
+
+  counts
+}
