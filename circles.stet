@@ -2,9 +2,11 @@
 
 pub module
 
-part zoom_proofs
+part overview, zoom_proofs
 
 import ./checks/spacing { is_well_spaced, members_are_inside, siblings_are_apart }
+import ./folding/fold as folds { Piece, fold }
+import ./folding/outline as outlines { Outline }
 import ./packing/geometry
 import ./packing/grid
 import ./packing/nesting { Arrangement }

@@ -67,7 +67,7 @@ fn Tree.add(edit self, parent: Id, name: Str, kind: Kind) -> Id fails TreeError 
   @nodes.size - 1
 }
 
-fn Tree.has_group(self, id: Id) -> Bool { id < @nodes.size and @nodes[id].kind is :group }
+internal fn Tree.has_group(self, id: Id) -> Bool { id < @nodes.size and @nodes[id].kind is :group }
 
 // Says, for each node, whether it's a positive leaf or has one somewhere below it.
 internal fn Tree.has_weight_by_id(self) -> List<Bool> {

@@ -1,0 +1,147 @@
+import circles { Bubble, Canvas, Circle, Id, LabelSize, Overview, Tree, View, pack_overview, root }
+import ./samples { flat_tree }
+
+const canvas = Canvas { width: 800.0, height: 600.0 }
+const whole = Circle { x: 400.0, y: 300.0, radius: 300.0 }
+
+fn letters() -> Tree {
+  var tree = Tree.new("root")
+  a = tree.add_group(root, "A")
+  for i, weight in [36.0, 9.0, 4.0, 3.0] { tree.add_leaf(a, "a{i + 1}", weight) }
+  b = tree.add_group(root, "B")
+  for i, weight in [5.0, 5.0] { tree.add_leaf(b, "b{i + 1}", weight) }
+  c = tree.add_group(root, "C")
+  for i, weight in [25.0, 1.0] { tree.add_leaf(c, "c{i + 1}", weight) }
+  for (name, weight) in [("d", 2.0), ("e", 2.0), ("z", 0.0)] { tree.add_leaf(root, name, weight) }
+  tree
+}
+
+fn id_of(name: Str) -> Id {
+  letters().nodes.find_where(node => node.name == name) else panic("no such node")
+}
+
+fn position(overview: Overview, name: Str) -> Size {
+  overview.stand_in(id_of(name)) else panic("no circle stands for it")
+}
+
+fn bubble_for(overview: Overview, name: Str) -> Bubble {
+  overview.bubbles[position(overview, name)]
+}
+
+fn radius_for(overview: Overview, name: Str) -> F64 { bubble_for(overview, name).circle.radius }
+
+fn is_near(a: F64, b: F64) -> Bool { (a - b).abs() <= 1e-10 }
+
+// Gives each circle's name, kind, total and count of leaves.
+fn summary(overview: Overview) -> List<Text> {
+  tree = letters()
+  overview.bubbles.map(bubble => {
+    kind: Text = match bubble.kind {
+      :leaf => "leaf"
+      :open => "open"
+      :closed => "closed"
+      :rest(rest) => "rest({rest.members.map(id => tree.nodes[id].name).join(" ")})"
+    }
+
+    "{tree.nodes[bubble.id].name} {kind} {bubble.total}/{bubble.leaves}"
+  })
+}
+
+test "a cut-off closes a group of small members, and gathers the small members of others" {
+  overview = pack_overview(letters(), canvas, 4.0, 9.0)
+  expect summary(overview) == [
+    "root open 92/10", "root rest(d e) 4/2",
+    "A open 52/4", "A rest(a3 a4) 7/2", "a1 leaf 36/1", "a2 leaf 9/1",
+    "B closed 10/2",
+    "C open 26/2", "c1 leaf 25/1", "c2 leaf 1/1",
+  ]
+  expect overview.cut_off == 9.0 and overview.bubbles[0].circle == whole
+  expect radius_for(overview, "a1") == 2.0 * radius_for(overview, "a2")
+  expect radius_for(overview, "d") == 2.0 * radius_for(overview, "c2")
+  expect position(overview, "b1") == 6 and position(overview, "a4") == 3
+  expect overview.stand_in(each(id_of("z"), letters().nodes.size)) is none
+}
+
+test "a small group goes into a rest circle" {
+  overview = pack_overview(letters(), canvas, 4.0, 11.0)
+  expect summary(overview) == [
+    "root open 92/10",
+    "root rest(B d e) 14/4",
+    "A open 52/4",
+    "A rest(a2 a3 a4) 16/3",
+    "a1 leaf 36/1",
+    "C open 26/2",
+    "c1 leaf 25/1",
+    "c2 leaf 1/1",
+  ]
+  expect position(overview, "b2") == 1
+  expect is_near(radius_for(overview, "a2"), 2.0 / 3.0 * radius_for(overview, "a1"))
+}
+
+test "a rest circle can be zoomed to and labeled" {
+  overview = pack_overview(letters(), canvas, 4.0, 11.0)
+  at = position(overview, "a2")
+  view = overview.chart.zoom_to(at) else panic("every bubble has a view")
+  shown = view.apply(overview.bubbles[at].circle)
+  expect is_near(shown.x, 400.0) and is_near(shown.y, 300.0) and is_near(shown.radius, 300.0)
+  expect overview.chart.label(at, view, LabelSize { width: 500.0, height: 300.0 }) is not none
+  expect overview.chart.label(at, view, LabelSize { width: 560.0, height: 300.0 }) is none
+}
+
+test "the groups on the last level are closed" {
+  expect summary(pack_overview(letters(), canvas, 4.0, 0.0, levels: 1)) == [
+    "root open 92/10", "A closed 52/4", "B closed 10/2", "C closed 26/2", "d leaf 2/1",
+    "e leaf 2/1",
+  ]
+}
+
+test "a closed start is one circle, and fits any padding" {
+  (cut_off, levels) = each<(F64, Int?)>((0.0, 0), (60.0, none), (F64.infinity(), none))
+  padding = each(4.0, 1e300)
+  overview = pack_overview(letters(), canvas, padding, cut_off, levels: levels)
+  expect summary(overview) == ["root closed 92/10"] and overview.bubbles[0].circle == whole
+  expect overview.chart.padding == padding
+  expect is_near(overview.chart.unit_radius * 92.0.sqrt(), 300.0)
+  expect overview.chart.zoom_to(0) == View {}
+}
+
+test "a group can be the start, and nothing outside it is shown" {
+  overview = pack_overview(letters(), canvas, 4.0, 9.0, start: id_of("A"))
+  expect summary(overview) == ["A open 52/4", "A rest(a3 a4) 7/2", "a1 leaf 36/1", "a2 leaf 9/1"]
+  expect overview.bubbles[0].circle == whole
+  expect overview.stand_in(each(root, id_of("B"), id_of("c1"))) is none
+}
+
+test "a start with no weight has no circles" {
+  var tree = flat_tree([1.0])
+  group = tree.add_group(root, "weightless")
+  if each(true, false) { tree.add_leaf(group, "leaf", 0.0) }
+  overview = pack_overview(tree, canvas, 1e300, each(0.0, 1.0), start: group)
+  expect overview.bubbles.is_empty() and overview.stand_in(group) is none
+  expect overview.chart.unit_radius == 0.0 and overview.chart.zoom_to(0) is none
+}
+
+test "a bad request is refused, even if there's nothing to show" {
+  tree = each(letters(), Tree.new("root"))
+  expect pack_overview(tree, canvas, 4.0, 9.0, start: each(id_of("d"), 99)) fails :bad_start
+  expect pack_overview(tree, canvas, 4.0, 9.0, levels: -1) fails :bad_levels(-1)
+  expect pack_overview(tree, canvas, 4.0, each(-1.0, F64.nan())) fails :bad_cut_off(_)
+  expect pack_overview(tree, canvas, each(-1.0, F64.infinity()), 60.0) fails :bad_padding(_)
+  expect pack_overview(tree, Canvas { ..canvas, width: 0.0 }, 4.0, 60.0) fails :bad_canvas(_)
+}
+
+test "a total that overflows is refused, but only if it's within the start" {
+  var tree = flat_tree([1e308, 1e308])
+  expect pack_overview(tree, canvas, 4.0, 1.0) fails :total_overflows
+  expect circles.pack(tree, canvas, 4.0) succeeds
+
+  group = tree.add_group(root, "group")
+  tree.add_leaf(group, "leaf", 1e308)
+  expect pack_overview(tree, canvas, 4.0, 1.0, start: group).bubbles.size == 2
+}
+
+fn giant_and_specks() -> Tree { flat_tree([90_000.0] + List.filled(10_000, 1.0)) }
+
+test "padding that doesn't fit at a given cut-off is too crowded" {
+  expect pack_overview(giant_and_specks(), canvas, 10.0, 1.0) fails :too_crowded(_)
+}
