@@ -1,0 +1,53 @@
+import circles { Canvas, Id, Tree, pack_overview, root }
+import ./folding_model { Asked, expect_overview, total_of }
+import ./rules { children }
+import ./samples { Sample, flat_tree }
+
+const canvas = Canvas { width: 800.0, height: 600.0 }
+
+type Levels = Int where 0 <= it <= 4
+
+// Returns a group, which is the root for half of the picks.
+fn pick_group(tree: Tree, pick: u8) -> Id {
+  groups = List.filled_by(tree.nodes.size, i => Size(i)).filter(id => tree.nodes[id].kind is :group)
+  if pick % 2 == 0 { root } else { groups[Int(pick / 2) % groups.size] }
+}
+
+// Returns some node's total, since a member that's just at the cut-off is the hardest case.
+fn pick_total(tree: Tree, pick: u8) -> F64 { total_of(tree, Int(pick) % tree.nodes.size) }
+
+test "any overview is folded by the rules" (sample: Sample, at: u8, cut: u8, levels: Levels?) {
+  tree = sample.tree()
+  (start, cut_off) = (pick_group(tree, at), each(1.0, 1.5) * pick_total(tree, cut))
+  padding = each(0.0, 2.0)
+  overview = pack_overview(tree, canvas, padding, cut_off, start, levels)
+  asked = Asked { start, members: children(tree, start), cut_off, levels }
+  expect_overview(tree, asked, padding, overview)
+}
+
+test "with nothing folded, an overview has the plain chart's circles" (sample: Sample) {
+  tree = sample.tree()
+  overview = pack_overview(tree, canvas, 2.0, 0.0)
+  for id, circle in circles.pack(tree, canvas, 2.0).circles {
+    expect overview.stand_in(id).map(at => overview.bubbles[at].circle) == circle
+  }
+}
+
+test "an overview keeps the rules at the limits of weights and canvases" {
+  weight = each(5e-324, 1.0, F64.max_value() / 16.0)
+  tree = flat_tree([weight, weight, 4.0 * weight, 3.0 * weight])
+  side = each(1e-30, 1e30)
+  (cut_off, padding) = (each(2.0, 5.0) * weight, each(0.0, 0.01) * side)
+  overview = pack_overview(tree, Canvas { width: side, height: side }, padding, cut_off)
+  asked = Asked { start: root, members: [1, 2, 3, 4], cut_off, levels: none }
+  expect_overview(tree, asked, padding, overview)
+}
+
+test "an overview's tree can be deeper than the stack" {
+  var tree = Tree.new("root"), group = root
+  for _ in 0..100_000 { group = tree.add_group(group, "group") }
+  leaf = tree.add_leaf(group, "leaf", 1.0)
+  levels = each(3, 200_000)
+  overview = pack_overview(tree, canvas, 0.0, 1.0, levels: levels)
+  expect overview.stand_in(leaf) == min(levels, leaf) and overview.bubbles[0].leaves == 1
+}
