@@ -4,6 +4,7 @@ part of circles
 
 pub type BubbleKind = folds.BubbleKind
 pub type Rest = outlines.Rest
+pub type Start = outlines.Start
 
 // One of an overview's circles, and what it stands for.
 pub data Bubble {
@@ -39,7 +40,7 @@ pub type OverviewError = bad_start | bad_levels(Int) | bad_cut_off(F64) | total_
 OverviewError is Shown {
   fn text(self) -> Text {
     match self {
-      :bad_start => "the start has to be a group of this tree"
+      :bad_start => "the start has to be a group or a rest circle of this tree"
       :bad_levels(levels) => "the number of levels can't be negative, but it's {levels}"
       :bad_cut_off(weight) => "a cut-off has to be a number that isn't negative, but it's {weight}"
       :total_overflows => "the weights within the start add up to more than a float can hold"
@@ -54,14 +55,14 @@ pub fn pack_overview(
   canvas: Canvas,
   padding: F64,
   cut_off: F64,
-  start: Id = root,
+  start: Start = :group(root),
   levels: Int? = none,
 ) -> Overview fails PackError | OverviewError {
   if not canvas.is_valid() { fail PackError.bad_canvas(canvas) }
   if not (padding.is_finite() and padding >= 0.0) { fail PackError.bad_padding(padding) }
   if not cut_off >= 0.0 { fail OverviewError.bad_cut_off(cut_off) }
   if levels is some(count) and count < 0 { fail OverviewError.bad_levels(count) }
-  if not tree.has_group(start) { fail OverviewError.bad_start }
+  if not outlines.belongs_to(tree, start) { fail OverviewError.bad_start }
 
   outline = Outline.new(tree, start)
   if not outline.total().is_finite() { fail OverviewError.total_overflows }

@@ -1,5 +1,7 @@
 // The weighted hierarchy that a caller builds. It's a flat list, so it can be of any depth.
 
+import siphash { siphash13 }
+
 // A node's position in its tree's list. Ids count up from the root's, in the order of adding.
 pub type Id = Size
 
@@ -111,6 +113,31 @@ pub spec fn Tree.has_positive_leaf(self) -> Bool {
 
 internal fn Tree.leaf_weights(self) -> List<F64> {
   @nodes.filter_map(node => if node.kind is :leaf(weight) { weight } else { none })
+}
+
+// Tells a tree from others, since it has no identity but its nodes. Those are only ever added, so a
+// tree still has the stamps that it had when it was smaller.
+pub type Stamp { size: Size, hash: u64 }
+
+Stamp is Equal
+
+internal fn Tree.stamp(self) -> Stamp { Stamp { size: @nodes.size, hash: hash_of(@nodes) } }
+
+internal fn Tree.has_stamp(self, stamp: Stamp) -> Bool {
+  stamp.size <= @nodes.size and hash_of(@nodes[..stamp.size]) == stamp.hash
+}
+
+// This only has to catch a mix-up, so its key is no secret.
+fn hash_of(nodes: [Node]) -> u64 {
+  key: [u8; 16] = [0; 16]
+  var hash: u64 = 0
+  for node in nodes {
+    hash = siphash13(key, hash, node.name)
+    if node.parent is some(parent) { hash = siphash13(key, hash, u64(parent).le_bytes()) }
+    if node.kind is :leaf(weight) { hash = siphash13(key, hash, weight.bits().le_bytes()) }
+  }
+
+  hash
 }
 
 // A mark that every node passes to its parent ends up on the root.

@@ -13,7 +13,7 @@ fn food() -> Tree {
 }
 
 fn folded(cut_off: F64, levels: Int? = none) -> Folding {
-  fold(food(), Outline.new(food(), root), cut_off, levels)
+  fold(food(), Outline.new(food(), :group(root)), cut_off, levels)
 }
 
 test "a lone small member keeps its circle, and a weightless one doesn't make it two" {

@@ -1,11 +1,32 @@
 // Works out what lies within an overview's start, and how heavy it is. None of this depends on the
 // cut-off.
 
-import ../tree { Id, Tree }
+import ../tree { Id, Stamp, Tree }
+
+// The small members of a group that share one circle. They're in id order.
+pub type Rest { pub readonly group: Id, pub readonly members: List<Id>, stamp: Stamp }
+
+Rest is Equal
+
+// A rest circle is treated as its group with only those members.
+pub type Start = group(Id) | rest(Rest)
+
+internal fn Start.id(self) -> Id {
+  match self {
+    :group(id) => id
+    :rest(rest) => rest.group
+  }
+}
+
+pub fn belongs_to(tree: Tree, start: Start) -> Bool {
+  tree.has_group(start.id())
+    and if start is :rest(rest) { tree.has_stamp(rest.stamp) } else { true }
+}
 
 // The lists are indexed by id. They leave out a node that has no weight, or is outside the start.
 pub data Outline {
   start: Id,
+  stamp: Stamp,
   // How many levels each node lies below the start. It's none for a node that's left out.
   depths: List<Size?>,
   // Each group's members, in id order.
@@ -15,11 +36,11 @@ pub data Outline {
   totals: List<F64>,
 }
 
-pub fn Outline.new(tree: Tree, start: Id) -> Outline {
+pub fn Outline.new(tree: Tree, start: Start) -> Outline {
   depths = depths_below(tree, start)
   var members = List.filled(tree.nodes.size, List<Id>())
   for id, node in tree.nodes {
-    if id != start and depths[id] is not none and node.parent is some(parent) {
+    if id != start.id() and depths[id] is not none and node.parent is some(parent) {
       members[parent].push(id)
     }
   }
@@ -34,18 +55,21 @@ pub fn Outline.new(tree: Tree, start: Id) -> Outline {
     }
   }
 
-  Outline { start, depths, members, totals }
+  Outline { start: start.id(), stamp: tree.stamp(), depths, members, totals }
 }
 
-fn depths_below(tree: Tree, start: Id) -> List<Size?> {
+fn depths_below(tree: Tree, start: Start) -> List<Size?> {
   has_weight = tree.has_weight_by_id()
+  chosen = if start is :rest(rest) { Set.of(rest.members) } else { Set<Id>() }
   var depths = List<Size?>()
   for id, node in tree.nodes {
     depths.push(
       if not has_weight[id] {
         none
-      } else if id == start {
+      } else if id == start.id() {
         0
+      } else if start is :rest(rest) and node.parent == rest.group and not chosen.has(id) {
+        none
       } else if node.parent is some(parent) and depths[parent] is some(depth) {
         depth + 1
       } else {
@@ -62,11 +86,6 @@ pub fn Outline.total(self) -> F64 { @totals[@start] }
 
 pub fn Outline.is_small(self, id: Id, cut_off: F64) -> Bool { @totals[id] < cut_off }
 
-// The small members of a group that share one circle. They're in id order.
-pub type Rest { pub readonly group: Id, pub readonly members: List<Id> }
-
-Rest is Equal
-
 internal fn Outline.rest(self, group: Id, take members: List<Id>) -> Rest {
-  Rest { group, members }
+  Rest { group, members, stamp: @stamp }
 }

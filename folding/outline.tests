@@ -13,14 +13,14 @@ fn food() -> Tree {
 }
 
 test "a total is the weight at or below a node, and a node with none is left out" {
-  outline = Outline.new(food(), root)
+  outline = Outline.new(food(), :group(root))
   expect outline.totals == [21.0, 5.0, 16.0, 1.0, 4.0, 1.0, 0.0]
   expect outline.depths == [0, 1, 1, 2, 2, 3, none]
   expect outline.members == [[1, 2], [3, 4], [], [5], [], [], []]
 }
 
 test "whatever is outside the start is left out" {
-  outline = Outline.new(food(), 1)
+  outline = Outline.new(food(), :group(1))
   expect outline.totals == [0.0, 5.0, 0.0, 1.0, 4.0, 1.0, 0.0] and outline.total() == 5.0
   expect outline.depths == [none, 0, none, 1, 1, 2, none]
   expect outline.members == [[], [3, 4], [], [5], [], [], []]
@@ -29,5 +29,5 @@ test "whatever is outside the start is left out" {
 test "members are added up in id order" {
   var tree = Tree.new("root")
   for weight in [0.1, 0.2, 0.3] { tree.add_leaf(root, "leaf", weight) }
-  expect Outline.new(tree, root).total() == 0.6000000000000001
+  expect Outline.new(tree, :group(root)).total() == 0.6000000000000001
 }

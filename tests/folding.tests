@@ -20,9 +20,24 @@ test "any overview is folded by the rules" (sample: Sample, at: u8, cut: u8, lev
   tree = sample.tree()
   (start, cut_off) = (pick_group(tree, at), each(1.0, 1.5) * pick_total(tree, cut))
   padding = each(0.0, 2.0)
-  overview = pack_overview(tree, canvas, padding, cut_off, start, levels)
+  overview = pack_overview(tree, canvas, padding, cut_off, :group(start), levels)
   asked = Asked { start, members: children(tree, start), cut_off, levels }
   expect_overview(tree, asked, padding, overview)
+}
+
+test "any rest circle can be opened, and so can one inside it" (sample: Sample, cuts: [u8; 3]) {
+  tree = sample.tree()
+  var overview = pack_overview(tree, canvas, 2.0, pick_total(tree, cuts[0]))
+  for cut in cuts[1..] {
+    bubble = overview.bubbles.last_where(bubble => bubble.kind is :rest(_)) else return
+    :rest(rest) = bubble.kind else panic("it's a rest circle")
+    cut_off = total_of(tree, rest.members[Int(cut) % rest.members.size])
+    opened = pack_overview(tree, canvas, 2.0, cut_off, :rest(rest))
+    asked = Asked { start: bubble.id, members: rest.members, cut_off, levels: none }
+    expect_overview(tree, asked, 2.0, opened)
+    expect (opened.bubbles[0].total, opened.bubbles[0].leaves) == (bubble.total, bubble.leaves)
+    overview = opened
+  }
 }
 
 test "with nothing folded, an overview has the plain chart's circles" (sample: Sample) {

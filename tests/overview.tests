@@ -1,4 +1,6 @@
-import circles { Bubble, Canvas, Circle, Id, LabelSize, Overview, Tree, View, pack_overview, root }
+import circles {
+  Bubble, Canvas, Circle, Id, LabelSize, Node, Overview, Start, Tree, View, pack_overview, root,
+}
 import ./samples { flat_tree }
 
 const canvas = Canvas { width: 800.0, height: 600.0 }
@@ -106,24 +108,77 @@ test "a closed start is one circle, and fits any padding" {
 }
 
 test "a group can be the start, and nothing outside it is shown" {
-  overview = pack_overview(letters(), canvas, 4.0, 9.0, start: id_of("A"))
+  overview = pack_overview(letters(), canvas, 4.0, 9.0, start: :group(id_of("A")))
   expect summary(overview) == ["A open 52/4", "A rest(a3 a4) 7/2", "a1 leaf 36/1", "a2 leaf 9/1"]
   expect overview.bubbles[0].circle == whole
   expect overview.stand_in(each(root, id_of("B"), id_of("c1"))) is none
+}
+
+// Returns the start that opens the root's rest circle of B, d and e.
+fn roots_rest() -> Start {
+  :rest(rest) = bubble_for(pack_overview(letters(), canvas, 4.0, 11.0), "d").kind else {
+    panic("d is in a rest circle")
+  }
+
+  :rest(rest)
+}
+
+test "a rest circle opens as its group with only those members" {
+  overview = pack_overview(letters(), canvas, 4.0, 5.0, start: roots_rest())
+  expect summary(overview)
+    == ["root open 14/4", "root rest(d e) 4/2", "B open 10/2", "b1 leaf 5/1", "b2 leaf 5/1"]
+  expect overview.bubbles[0].circle == whole and overview.stand_in(root) == 0
+  expect overview.stand_in(id_of("a1")) is none
+}
+
+test "a rest circle is closed at the cut-off that made it" {
+  overview = pack_overview(letters(), canvas, 4.0, 11.0, start: roots_rest())
+  expect summary(overview) == ["root closed 14/4"] and overview.stand_in(id_of("a1")) is none
+}
+
+test "a rest circle keeps its members when the tree grows" {
+  var tree = letters()
+  outside = tree.add_leaf(root, "f", 1.0)
+  tree.add_leaf(id_of("B"), "b3", 6.0)
+  overview = pack_overview(tree, canvas, 4.0, 5.0, start: roots_rest())
+  expect overview.bubbles[0].total == 20.0 and overview.stand_in(outside) is none
+}
+
+test "a rest circle is refused by another tree, even one that differs in just one node" {
+  var other = Tree.new("root")
+  expect pack_overview(other, canvas, 4.0, 5.0, start: roots_rest()) fails :bad_start
+
+  change = each(
+    Node { name: "e", parent: root, kind: :leaf(3.0) },
+    Node { name: "e", parent: root, kind: :group },
+    Node { name: "e", parent: id_of("A"), kind: :leaf(2.0) },
+    Node { name: "f", parent: root, kind: :leaf(2.0) },
+  )
+
+  for original in letters().nodes {
+    node = if original.name == "e" { change } else { original }
+    parent = node.parent else continue
+    match node.kind {
+      :group => other.add_group(parent, node.name)
+      :leaf(weight) => other.add_leaf(parent, node.name, weight)
+    }
+  }
+
+  expect pack_overview(other, canvas, 4.0, 5.0, start: roots_rest()) fails :bad_start
 }
 
 test "a start with no weight has no circles" {
   var tree = flat_tree([1.0])
   group = tree.add_group(root, "weightless")
   if each(true, false) { tree.add_leaf(group, "leaf", 0.0) }
-  overview = pack_overview(tree, canvas, 1e300, each(0.0, 1.0), start: group)
+  overview = pack_overview(tree, canvas, 1e300, each(0.0, 1.0), start: :group(group))
   expect overview.bubbles.is_empty() and overview.stand_in(group) is none
   expect overview.chart.unit_radius == 0.0 and overview.chart.zoom_to(0) is none
 }
 
 test "a bad request is refused, even if there's nothing to show" {
   tree = each(letters(), Tree.new("root"))
-  expect pack_overview(tree, canvas, 4.0, 9.0, start: each(id_of("d"), 99)) fails :bad_start
+  expect pack_overview(tree, canvas, 4.0, 9.0, start: :group(each(id_of("d"), 99))) fails :bad_start
   expect pack_overview(tree, canvas, 4.0, 9.0, levels: -1) fails :bad_levels(-1)
   expect pack_overview(tree, canvas, 4.0, each(-1.0, F64.nan())) fails :bad_cut_off(_)
   expect pack_overview(tree, canvas, each(-1.0, F64.infinity()), 60.0) fails :bad_padding(_)
@@ -137,7 +192,7 @@ test "a total that overflows is refused, but only if it's within the start" {
 
   group = tree.add_group(root, "group")
   tree.add_leaf(group, "leaf", 1e308)
-  expect pack_overview(tree, canvas, 4.0, 1.0, start: group).bubbles.size == 2
+  expect pack_overview(tree, canvas, 4.0, 1.0, start: :group(group)).bubbles.size == 2
 }
 
 fn giant_and_specks() -> Tree { flat_tree([90_000.0] + List.filled(10_000, 1.0)) }
