@@ -6,6 +6,11 @@ pub type BubbleKind = folds.BubbleKind
 pub type Rest = outlines.Rest
 pub type Start = outlines.Start
 
+// How much to fold away. A member is small if its total is less than the cut-off. With a smallest
+// radius, the package chooses a cut-off at which the padding fits, and a leaf of that weight would
+// have at least that radius.
+pub type Detail = cut_off(F64) | smallest_radius(F64)
+
 // One of an overview's circles, and what it stands for.
 pub data Bubble {
   kind: BubbleKind,
@@ -35,7 +40,12 @@ Overview is Equal
 // a node that has no weight or is outside the start.
 pub fn Overview.stand_in(self, id: Id) -> Size? { try @stand_ins.get(id) }
 
-pub type OverviewError = bad_start | bad_levels(Int) | bad_cut_off(F64) | total_overflows
+pub type OverviewError =
+  | bad_start
+  | bad_levels(Int)
+  | bad_cut_off(F64)
+  | bad_radius(F64)
+  | total_overflows
 
 OverviewError is Shown {
   fn text(self) -> Text {
@@ -43,43 +53,79 @@ OverviewError is Shown {
       :bad_start => "the start has to be a group or a rest circle of this tree"
       :bad_levels(levels) => "the number of levels can't be negative, but it's {levels}"
       :bad_cut_off(weight) => "a cut-off has to be a number that isn't negative, but it's {weight}"
+      :bad_radius(radius) => "a radius has to be finite and not negative, but it's {radius}"
       :total_overflows => "the weights within the start add up to more than a float can hold"
     }
   }
 }
 
-// Lays out what's within the start as `pack` would, but folds away the members whose totals are
-// less than the cut-off, and whatever is more than `levels` below the start.
+// Lays out what's within the start as `pack` would, but folds away the small members, and whatever
+// is more than `levels` below the start.
 pub fn pack_overview(
   tree: Tree,
   canvas: Canvas,
   padding: F64,
-  cut_off: F64,
+  detail: Detail,
   start: Start = :group(root),
   levels: Int? = none,
 ) -> Overview fails PackError | OverviewError {
   if not canvas.is_valid() { fail PackError.bad_canvas(canvas) }
   if not (padding.is_finite() and padding >= 0.0) { fail PackError.bad_padding(padding) }
-  if not cut_off >= 0.0 { fail OverviewError.bad_cut_off(cut_off) }
+  if detail is :cut_off(weight) and not weight >= 0.0 { fail OverviewError.bad_cut_off(weight) }
+  if detail is :smallest_radius(radius) and not (radius.is_finite() and radius >= 0.0) {
+    fail OverviewError.bad_radius(radius)
+  }
+
   if levels is some(count) and count < 0 { fail OverviewError.bad_levels(count) }
   if not outlines.belongs_to(tree, start) { fail OverviewError.bad_start }
 
   outline = Outline.new(tree, start)
   if not outline.total().is_finite() { fail OverviewError.total_overflows }
 
-  overview_at(tree, outline, canvas, padding, cut_off, levels)
+  request = Request { outline, canvas, padding, levels }
+  match detail {
+    :cut_off(weight) => request.overview_at(tree, weight)
+    :smallest_radius(radius) => request.overview_down_to(tree, radius)
+  }
 }
 
-fn overview_at(
-  tree: Tree,
-  outline: Outline,
-  canvas: Canvas,
-  padding: F64,
-  cut_off: F64,
-  levels: Int?,
-) -> Overview fails PackError {
-  folding = fold(tree, outline, cut_off, levels)
-  chart = pack_pieces(folding.pieces, canvas, padding)
+// What stays the same while cut-offs are tried.
+type Request { outline: Outline, canvas: Canvas, padding: F64, levels: Int? }
+
+// Returns the overview at a cut-off that serves, where the next lower one doesn't.
+fn Request.overview_down_to(self, tree: Tree, radius: F64) -> Overview {
+  // Solid circles can't cover more than the start does, so no leaf is larger than its share of that
+  // area. This spares a large tree its most costly packings. The 1% is far more than any rounding.
+  most_unit_radius = 1.01 * @canvas.inner_radius() / @outline.total().sqrt()
+  candidates = @outline.distinct_totals().filter(total => most_unit_radius * total.sqrt() >= radius)
+
+  var best = @overview_at(tree, F64.infinity()) catch _ { bad_packing("refused a closed start") }
+
+  // The lowest is tried first. After that, the one below `low` doesn't serve, and the one at `high`
+  // does, with infinity past the end. Those between needn't be in any pattern.
+  var low = 0, high = candidates.size
+  while low < high {
+    at = if low == 0 { 0 } else { (low + high) / 2 }
+    if @overview_that_serves(tree, candidates[at], radius) is some(overview) {
+      best = overview
+      high = at
+    } else {
+      low = at + 1
+    }
+  }
+
+  best
+}
+
+fn Request.overview_that_serves(self, tree: Tree, cut_off: F64, radius: F64) -> Overview? {
+  // The canvas and the padding have been checked, so it can only be too crowded.
+  overview = @overview_at(tree, cut_off) catch _ { return none }
+  if overview.chart.unit_radius * cut_off.sqrt() >= radius { overview } else { none }
+}
+
+fn Request.overview_at(self, tree: Tree, cut_off: F64) -> Overview fails PackError {
+  folding = fold(tree, @outline, cut_off, @levels)
+  chart = pack_pieces(folding.pieces, @canvas, @padding)
   counts = folding.leaf_counts(tree)
   var bubbles = List<Bubble>()
   for at, piece in folding.pieces {

@@ -84,6 +84,14 @@ fn depths_below(tree: Tree, start: Start) -> List<Size?> {
 // Returns the start's total, which is at least as large as any other.
 pub fn Outline.total(self) -> F64 { @totals[@start] }
 
+// Returns the totals within the start, its own among them, from the lowest up and without repeats.
+pub fn Outline.distinct_totals(self) -> List<F64> {
+  var totals = @totals.filter(total => total > 0.0)
+  totals.sort_by(total => total)
+  totals.dedup()
+  totals
+}
+
 pub fn Outline.is_small(self, id: Id, cut_off: F64) -> Bool { @totals[id] < cut_off }
 
 internal fn Outline.rest(self, group: Id, take members: List<Id>) -> Rest {

@@ -1,11 +1,18 @@
 import circles { Canvas, Id, Tree, pack_overview, root }
-import ./folding_model { Asked, expect_overview, total_of }
+import ./folding_model { Asked, expect_overview, nodes_within, total_of }
 import ./rules { children }
 import ./samples { Sample, flat_tree }
 
 const canvas = Canvas { width: 800.0, height: 600.0 }
 
 type Levels = Int where 0 <= it <= 4
+
+table Padding    | gap: F64 {
+  bare           | 0.0
+  thin           | 2.0
+  thick          | 20.0
+  wider_than_all | 1000.0
+}
 
 // Returns a group, which is the root for half of the picks.
 fn pick_group(tree: Tree, pick: u8) -> Id {
@@ -20,19 +27,19 @@ test "any overview is folded by the rules" (sample: Sample, at: u8, cut: u8, lev
   tree = sample.tree()
   (start, cut_off) = (pick_group(tree, at), each(1.0, 1.5) * pick_total(tree, cut))
   padding = each(0.0, 2.0)
-  overview = pack_overview(tree, canvas, padding, cut_off, :group(start), levels)
+  overview = pack_overview(tree, canvas, padding, :cut_off(cut_off), :group(start), levels)
   asked = Asked { start, members: children(tree, start), cut_off, levels }
   expect_overview(tree, asked, padding, overview)
 }
 
 test "any rest circle can be opened, and so can one inside it" (sample: Sample, cuts: [u8; 3]) {
   tree = sample.tree()
-  var overview = pack_overview(tree, canvas, 2.0, pick_total(tree, cuts[0]))
+  var overview = pack_overview(tree, canvas, 2.0, :cut_off(pick_total(tree, cuts[0])))
   for cut in cuts[1..] {
     bubble = overview.bubbles.last_where(bubble => bubble.kind is :rest(_)) else return
     :rest(rest) = bubble.kind else panic("it's a rest circle")
     cut_off = total_of(tree, rest.members[Int(cut) % rest.members.size])
-    opened = pack_overview(tree, canvas, 2.0, cut_off, :rest(rest))
+    opened = pack_overview(tree, canvas, 2.0, :cut_off(cut_off), :rest(rest))
     asked = Asked { start: bubble.id, members: rest.members, cut_off, levels: none }
     expect_overview(tree, asked, 2.0, opened)
     expect (opened.bubbles[0].total, opened.bubbles[0].leaves) == (bubble.total, bubble.leaves)
@@ -40,9 +47,44 @@ test "any rest circle can be opened, and so can one inside it" (sample: Sample, 
   }
 }
 
+test "a chosen cut-off serves, and neither the lowest nor the next lower does" (
+  sample: Sample,
+  at: u8,
+  radius: u8,
+  padding: Padding,
+  levels: Levels?,
+) {
+  tree = sample.tree()
+  start = pick_group(tree, at)
+  gap = padding.gap
+  chosen = pack_overview(tree, canvas, gap, :smallest_radius(F64(radius)), :group(start), levels)
+  expect chosen == pack_overview(tree, canvas, gap, :cut_off(chosen.cut_off), :group(start), levels)
+
+  totals = nodes_within(tree, [start]).map(id => total_of(tree, id))
+  lower = totals.filter(total => total < chosen.cut_off)
+  if chosen.cut_off.is_finite() {
+    expect totals.has(chosen.cut_off)
+    expect chosen.chart.unit_radius * chosen.cut_off.sqrt() >= F64(radius)
+  }
+
+  cut_off = each(lower.min(), lower.max()) else return
+  finer = pack_overview(
+    tree,
+    canvas,
+    gap,
+    :cut_off(cut_off),
+    :group(start),
+    levels,
+  ) catch :too_crowded(_) {
+    return
+  }
+
+  expect finer.chart.unit_radius * cut_off.sqrt() < F64(radius)
+}
+
 test "with nothing folded, an overview has the plain chart's circles" (sample: Sample) {
   tree = sample.tree()
-  overview = pack_overview(tree, canvas, 2.0, 0.0)
+  overview = pack_overview(tree, canvas, 2.0, :cut_off(0.0))
   for id, circle in circles.pack(tree, canvas, 2.0).circles {
     expect overview.stand_in(id).map(at => overview.bubbles[at].circle) == circle
   }
@@ -53,7 +95,7 @@ test "an overview keeps the rules at the limits of weights and canvases" {
   tree = flat_tree([weight, weight, 4.0 * weight, 3.0 * weight])
   side = each(1e-30, 1e30)
   (cut_off, padding) = (each(2.0, 5.0) * weight, each(0.0, 0.01) * side)
-  overview = pack_overview(tree, Canvas { width: side, height: side }, padding, cut_off)
+  overview = pack_overview(tree, Canvas { width: side, height: side }, padding, :cut_off(cut_off))
   asked = Asked { start: root, members: [1, 2, 3, 4], cut_off, levels: none }
   expect_overview(tree, asked, padding, overview)
 }
@@ -63,6 +105,6 @@ test "an overview's tree can be deeper than the stack" {
   for _ in 0..100_000 { group = tree.add_group(group, "group") }
   leaf = tree.add_leaf(group, "leaf", 1.0)
   levels = each(3, 200_000)
-  overview = pack_overview(tree, canvas, 0.0, 1.0, levels: levels)
+  overview = pack_overview(tree, canvas, 0.0, :cut_off(1.0), levels: levels)
   expect overview.stand_in(leaf) == min(levels, leaf) and overview.bubbles[0].leaves == 1
 }

@@ -50,7 +50,7 @@ fn summary(overview: Overview) -> List<Text> {
 }
 
 test "a cut-off closes a group of small members, and gathers the small members of others" {
-  overview = pack_overview(letters(), canvas, 4.0, 9.0)
+  overview = pack_overview(letters(), canvas, 4.0, :cut_off(9.0))
   expect summary(overview) == [
     "root open 92/10", "root rest(d e) 4/2",
     "A open 52/4", "A rest(a3 a4) 7/2", "a1 leaf 36/1", "a2 leaf 9/1",
@@ -65,7 +65,7 @@ test "a cut-off closes a group of small members, and gathers the small members o
 }
 
 test "a small group goes into a rest circle" {
-  overview = pack_overview(letters(), canvas, 4.0, 11.0)
+  overview = pack_overview(letters(), canvas, 4.0, :cut_off(11.0))
   expect summary(overview) == [
     "root open 92/10",
     "root rest(B d e) 14/4",
@@ -81,7 +81,7 @@ test "a small group goes into a rest circle" {
 }
 
 test "a rest circle can be zoomed to and labeled" {
-  overview = pack_overview(letters(), canvas, 4.0, 11.0)
+  overview = pack_overview(letters(), canvas, 4.0, :cut_off(11.0))
   at = position(overview, "a2")
   view = overview.chart.zoom_to(at) else panic("every bubble has a view")
   shown = view.apply(overview.bubbles[at].circle)
@@ -91,7 +91,7 @@ test "a rest circle can be zoomed to and labeled" {
 }
 
 test "the groups on the last level are closed" {
-  expect summary(pack_overview(letters(), canvas, 4.0, 0.0, levels: 1)) == [
+  expect summary(pack_overview(letters(), canvas, 4.0, :cut_off(0.0), levels: 1)) == [
     "root open 92/10", "A closed 52/4", "B closed 10/2", "C closed 26/2", "d leaf 2/1",
     "e leaf 2/1",
   ]
@@ -100,7 +100,7 @@ test "the groups on the last level are closed" {
 test "a closed start is one circle, and fits any padding" {
   (cut_off, levels) = each<(F64, Int?)>((0.0, 0), (60.0, none), (F64.infinity(), none))
   padding = each(4.0, 1e300)
-  overview = pack_overview(letters(), canvas, padding, cut_off, levels: levels)
+  overview = pack_overview(letters(), canvas, padding, :cut_off(cut_off), levels: levels)
   expect summary(overview) == ["root closed 92/10"] and overview.bubbles[0].circle == whole
   expect overview.chart.padding == padding
   expect is_near(overview.chart.unit_radius * 92.0.sqrt(), 300.0)
@@ -108,7 +108,7 @@ test "a closed start is one circle, and fits any padding" {
 }
 
 test "a group can be the start, and nothing outside it is shown" {
-  overview = pack_overview(letters(), canvas, 4.0, 9.0, start: :group(id_of("A")))
+  overview = pack_overview(letters(), canvas, 4.0, :cut_off(9.0), start: :group(id_of("A")))
   expect summary(overview) == ["A open 52/4", "A rest(a3 a4) 7/2", "a1 leaf 36/1", "a2 leaf 9/1"]
   expect overview.bubbles[0].circle == whole
   expect overview.stand_in(each(root, id_of("B"), id_of("c1"))) is none
@@ -116,7 +116,7 @@ test "a group can be the start, and nothing outside it is shown" {
 
 // Returns the start that opens the root's rest circle of B, d and e.
 fn roots_rest() -> Start {
-  :rest(rest) = bubble_for(pack_overview(letters(), canvas, 4.0, 11.0), "d").kind else {
+  :rest(rest) = bubble_for(pack_overview(letters(), canvas, 4.0, :cut_off(11.0)), "d").kind else {
     panic("d is in a rest circle")
   }
 
@@ -124,7 +124,7 @@ fn roots_rest() -> Start {
 }
 
 test "a rest circle opens as its group with only those members" {
-  overview = pack_overview(letters(), canvas, 4.0, 5.0, start: roots_rest())
+  overview = pack_overview(letters(), canvas, 4.0, :cut_off(5.0), start: roots_rest())
   expect summary(overview)
     == ["root open 14/4", "root rest(d e) 4/2", "B open 10/2", "b1 leaf 5/1", "b2 leaf 5/1"]
   expect overview.bubbles[0].circle == whole and overview.stand_in(root) == 0
@@ -132,7 +132,7 @@ test "a rest circle opens as its group with only those members" {
 }
 
 test "a rest circle is closed at the cut-off that made it" {
-  overview = pack_overview(letters(), canvas, 4.0, 11.0, start: roots_rest())
+  overview = pack_overview(letters(), canvas, 4.0, :cut_off(11.0), start: roots_rest())
   expect summary(overview) == ["root closed 14/4"] and overview.stand_in(id_of("a1")) is none
 }
 
@@ -140,13 +140,13 @@ test "a rest circle keeps its members when the tree grows" {
   var tree = letters()
   outside = tree.add_leaf(root, "f", 1.0)
   tree.add_leaf(id_of("B"), "b3", 6.0)
-  overview = pack_overview(tree, canvas, 4.0, 5.0, start: roots_rest())
+  overview = pack_overview(tree, canvas, 4.0, :cut_off(5.0), start: roots_rest())
   expect overview.bubbles[0].total == 20.0 and overview.stand_in(outside) is none
 }
 
 test "a rest circle is refused by another tree, even one that differs in just one node" {
   var other = Tree.new("root")
-  expect pack_overview(other, canvas, 4.0, 5.0, start: roots_rest()) fails :bad_start
+  expect pack_overview(other, canvas, 4.0, :cut_off(5.0), start: roots_rest()) fails :bad_start
 
   change = each(
     Node { name: "e", parent: root, kind: :leaf(3.0) },
@@ -164,39 +164,93 @@ test "a rest circle is refused by another tree, even one that differs in just on
     }
   }
 
-  expect pack_overview(other, canvas, 4.0, 5.0, start: roots_rest()) fails :bad_start
+  expect pack_overview(other, canvas, 4.0, :cut_off(5.0), start: roots_rest()) fails :bad_start
 }
 
 test "a start with no weight has no circles" {
   var tree = flat_tree([1.0])
   group = tree.add_group(root, "weightless")
   if each(true, false) { tree.add_leaf(group, "leaf", 0.0) }
-  overview = pack_overview(tree, canvas, 1e300, each(0.0, 1.0), start: :group(group))
+  overview = pack_overview(tree, canvas, 1e300, :cut_off(each(0.0, 1.0)), start: :group(group))
   expect overview.bubbles.is_empty() and overview.stand_in(group) is none
   expect overview.chart.unit_radius == 0.0 and overview.chart.zoom_to(0) is none
 }
 
 test "a bad request is refused, even if there's nothing to show" {
   tree = each(letters(), Tree.new("root"))
-  expect pack_overview(tree, canvas, 4.0, 9.0, start: :group(each(id_of("d"), 99))) fails :bad_start
-  expect pack_overview(tree, canvas, 4.0, 9.0, levels: -1) fails :bad_levels(-1)
-  expect pack_overview(tree, canvas, 4.0, each(-1.0, F64.nan())) fails :bad_cut_off(_)
-  expect pack_overview(tree, canvas, each(-1.0, F64.infinity()), 60.0) fails :bad_padding(_)
-  expect pack_overview(tree, Canvas { ..canvas, width: 0.0 }, 4.0, 60.0) fails :bad_canvas(_)
+  expect pack_overview(
+    tree,
+    canvas,
+    4.0,
+    :cut_off(9.0),
+    start: :group(each(id_of("d"), 99)),
+  ) fails :bad_start
+  expect pack_overview(tree, canvas, 4.0, :cut_off(9.0), levels: -1) fails :bad_levels(-1)
+  expect pack_overview(tree, canvas, 4.0, :cut_off(each(-1.0, F64.nan()))) fails :bad_cut_off(_)
+  radius = each(-1.0, F64.nan(), F64.infinity())
+  expect pack_overview(tree, canvas, 4.0, :smallest_radius(radius)) fails :bad_radius(_)
+  expect pack_overview(tree, canvas, each(-1.0, F64.infinity()), :cut_off(60.0)) fails :bad_padding(
+    _
+  )
+  expect pack_overview(
+    tree,
+    Canvas { ..canvas, width: 0.0 },
+    4.0,
+    :cut_off(60.0),
+  ) fails :bad_canvas(_)
 }
 
 test "a total that overflows is refused, but only if it's within the start" {
   var tree = flat_tree([1e308, 1e308])
-  expect pack_overview(tree, canvas, 4.0, 1.0) fails :total_overflows
+  expect pack_overview(tree, canvas, 4.0, :cut_off(1.0)) fails :total_overflows
   expect circles.pack(tree, canvas, 4.0) succeeds
 
   group = tree.add_group(root, "group")
   tree.add_leaf(group, "leaf", 1e308)
-  expect pack_overview(tree, canvas, 4.0, 1.0, start: :group(group)).bubbles.size == 2
+  expect pack_overview(tree, canvas, 4.0, :cut_off(1.0), start: :group(group)).bubbles.size == 2
 }
 
 fn giant_and_specks() -> Tree { flat_tree([90_000.0] + List.filled(10_000, 1.0)) }
 
 test "padding that doesn't fit at a given cut-off is too crowded" {
-  expect pack_overview(giant_and_specks(), canvas, 10.0, 1.0) fails :too_crowded(_)
+  expect pack_overview(giant_and_specks(), canvas, 10.0, :cut_off(1.0)) fails :too_crowded(_)
+}
+
+test "a smallest radius takes the lowest cut-off if that serves" {
+  overview = pack_overview(letters(), canvas, 4.0, :smallest_radius(3.0))
+  expect overview.cut_off == 1.0 and overview.bubbles.size == 14
+  expect overview.bubbles.all(bubble => bubble.kind is :leaf | :open)
+}
+
+test "a smallest radius folds a crowd that doesn't fit" {
+  overview = pack_overview(giant_and_specks(), canvas, 10.0, :smallest_radius(3.0))
+  [_, crowd, giant] = overview.bubbles else panic("there should be three circles")
+  expect overview.cut_off == 90_000.0 and giant.kind is :leaf
+  expect crowd.kind is :rest(rest) and rest.members.size == 10_000 and crowd.leaves == 10_000
+  expect is_near(3.0 * crowd.circle.radius, giant.circle.radius)
+}
+
+test "a smallest radius closes a start that's too deep for the padding, unless levels cut it short" {
+  var tree = Tree.new("root"), group = root
+  for _ in 0..200 { group = tree.add_group(group, "group") }
+  tree.add_leaf(group, "leaf", 1.0)
+
+  closed = pack_overview(tree, canvas, 4.0, :smallest_radius(3.0))
+  expect closed.cut_off == F64.infinity()
+  expect closed.bubbles.map(bubble => bubble.kind) == [:closed]
+
+  shallow = pack_overview(tree, canvas, 4.0, :smallest_radius(3.0), levels: 3)
+  expect shallow.cut_off == 1.0
+  expect shallow.bubbles.map(bubble => bubble.kind) == [:open, :open, :open, :closed]
+}
+
+test "the start's own total is a candidate, and a radius that's just met is enough" {
+  tree = flat_tree([1.0, 3.0])
+  expect pack_overview(tree, canvas, 4.0, :smallest_radius(300.0)).cut_off == 4.0
+  expect pack_overview(tree, canvas, 4.0, :smallest_radius(300.001)).cut_off == F64.infinity()
+}
+
+test "a smallest radius gives a start with no weight an infinite cut-off" {
+  overview = pack_overview(flat_tree([0.0]), canvas, 4.0, :smallest_radius(each(0.0, 3.0)))
+  expect overview.bubbles.is_empty() and overview.cut_off == F64.infinity()
 }
