@@ -7,9 +7,9 @@ import random
 const canvas = Canvas { width: 1000.0, height: 1000.0 }
 const tolerance = 1e-12 * 1000.0
 
-type Shape = equal | long_tail | giant_and_specks | many_magnitudes | bushy | spine
+pub type Shape = equal | long_tail | giant_and_specks | many_magnitudes | bushy | spine
 
-fn tree_of(shape: Shape, leaves: Int) -> Tree {
+pub fn tree_of(shape: Shape, leaves: Int) -> Tree {
   var rng = random.new(1), tree = Tree.new("root"), groups: List<Id> = [root]
   for i in 0..leaves {
     parent = if shape is :spine { groups[groups.size - 1] } else { groups[rng.below(groups.size)] }
