@@ -4,8 +4,10 @@ pub module
 
 part overview, zoom_proofs
 
-import ./checks/spacing { is_well_spaced, members_are_inside, siblings_are_apart }
-import ./folding/fold as folds { Piece, fold }
+import ./checks/spacing {
+  are_spaced, is_inside, is_well_spaced, members_are_inside, siblings_are_apart,
+}
+import ./folding/fold as folds { Piece, are_nested, fold }
 import ./folding/outline as outlines { Outline }
 import ./packing/geometry
 import ./packing/grid
@@ -92,7 +94,7 @@ pub fn pack(tree: Tree, canvas: Canvas, padding: F64 = 0.0) -> Chart fails PackE
     every id, slot in result.circles { is_to_scale(slot, tree.nodes[id], result.unit_radius) }
   }
 
-  claim if succeeds and tree.has_positive_leaf() {
+  claim if succeeds and (tree.has_positive_leaf() or result.circles[root] is not none) {
     result.unit_radius > 0.0 and result.unit_radius.is_finite()
   }
 

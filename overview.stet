@@ -33,6 +33,36 @@ pub type Overview {
   pub readonly chart: Chart,
   stand_ins: List<Size?>,
 }
+  // The chart's circles are the bubbles', so all that's claimed of its views and labels applies.
+  claim @chart.circles.size == @bubbles.size
+  claim every at, bubble in @bubbles { identical(@chart.circles[at], some(bubble.circle)) }
+
+  // The start fills the canvas, and every other bubble is inside an open one that comes before it.
+  claim every at, bubble in @bubbles {
+    if bubble.parent is some(parent) {
+      parent < at
+        and @bubbles[parent].kind is :open
+        and is_inside(bubble.circle, @bubbles[parent].circle, @chart.padding, @chart.side())
+    } else {
+      at == 0 and fills(bubble.circle, @chart.canvas)
+    }
+  }
+
+  claim every i, a in @bubbles {
+    every j, b in @bubbles {
+      if i != j and a.parent is some(parent) and b.parent == parent {
+        are_spaced(a.circle, b.circle, @chart.padding, @chart.side())
+      }
+    }
+  }
+
+  // Solid bubbles of every kind share one scale.
+  claim if @bubbles.size > 1 { @chart.unit_radius > 0.0 and @chart.unit_radius.is_finite() }
+  claim every at, bubble in @bubbles {
+    if bubble.kind is not :open {
+      is_sized_by(bubble.circle, bubble.total, at, @chart.unit_radius)
+    }
+  }
 
 Overview is Equal
 
@@ -69,6 +99,10 @@ pub fn pack_overview(
   start: Start = :group(root),
   levels: Int? = none,
 ) -> Overview fails PackError | OverviewError {
+  claim if succeeds {
+    identical(result.chart.canvas, canvas) and result.chart.padding >= padding
+  }
+
   if not canvas.is_valid() { fail PackError.bad_canvas(canvas) }
   if not (padding.is_finite() and padding >= 0.0) { fail PackError.bad_padding(padding) }
   if detail is :cut_off(weight) and not weight >= 0.0 { fail OverviewError.bad_cut_off(weight) }
@@ -91,9 +125,13 @@ pub fn pack_overview(
 
 // What stays the same while cut-offs are tried.
 type Request { outline: Outline, canvas: Canvas, padding: F64, levels: Int? }
+  claim @canvas.is_valid() and @padding >= 0.0 and @padding.is_finite()
 
 // Returns the overview at a cut-off that serves, where the next lower one doesn't.
 fn Request.overview_down_to(self, tree: Tree, radius: F64) -> Overview {
+  proved require @outline.suits(tree)
+  claim @is_met_by(result)
+
   // Solid circles can't cover more than the start does, so no leaf is larger than its share of that
   // area. This spares a large tree its most costly packings. The 1% is far more than any rounding.
   most_unit_radius = 1.01 * @canvas.inner_radius() / @outline.total().sqrt()
@@ -105,6 +143,8 @@ fn Request.overview_down_to(self, tree: Tree, radius: F64) -> Overview {
   // does, with infinity past the end. Those between needn't be in any pattern.
   var low = 0, high = candidates.size
   while low < high {
+    invariant @is_met_by(best)
+
     at = if low == 0 { 0 } else { (low + high) / 2 }
     if @overview_that_serves(tree, candidates[at], radius) is some(overview) {
       best = overview
@@ -118,17 +158,30 @@ fn Request.overview_down_to(self, tree: Tree, radius: F64) -> Overview {
 }
 
 fn Request.overview_that_serves(self, tree: Tree, cut_off: F64, radius: F64) -> Overview? {
+  proved require @outline.suits(tree)
+  claim if result is some(overview) { @is_met_by(overview) }
+
   // The canvas and the padding have been checked, so it can only be too crowded.
   overview = @overview_at(tree, cut_off) catch _ { return none }
   if overview.chart.unit_radius * cut_off.sqrt() >= radius { overview } else { none }
 }
 
 fn Request.overview_at(self, tree: Tree, cut_off: F64) -> Overview fails PackError {
+  proved require @outline.suits(tree)
+  claim if succeeds { @is_met_by(result) }
+
   folding = fold(tree, @outline, cut_off, @levels)
   chart = pack_pieces(folding.pieces, @canvas, @padding)
   counts = folding.leaf_counts(tree)
   var bubbles = List<Bubble>()
   for at, piece in folding.pieces {
+    invariant every i, bubble in bubbles {
+      identical(chart.circles[i], some(bubble.circle))
+        and identical(bubble.kind, folding.pieces[i].kind)
+        and identical(bubble.total, folding.pieces[i].total)
+        and bubble.parent == folding.pieces[i].parent
+    }
+
     circle = chart.circles[at] else bad_packing("gave no circle to a piece that has weight")
     Piece { kind, id, parent, total } = piece
     bubbles.push(Bubble { kind, id, parent, total, leaves: counts[at], circle })
@@ -139,10 +192,56 @@ fn Request.overview_at(self, tree: Tree, cut_off: F64) -> Overview fails PackErr
 
 // Returns a chart whose ids are the pieces' positions.
 fn pack_pieces(pieces: [Piece], canvas: Canvas, padding: F64) -> Chart fails PackError {
+  proved require canvas.is_valid(), padding >= 0.0, are_nested(pieces)
+  claim if succeeds {
+    identical(result.canvas, canvas) and result.padding >= padding
+  }
+
+  claim if succeeds { result.circles.size == pieces.size }
+  claim if succeeds and pieces.size > 1 and result.circles[0] is not none {
+    result.unit_radius > 0.0 and result.unit_radius.is_finite()
+  }
+
+  claim if succeeds {
+    every at, piece in pieces {
+      if result.circles[at] is some(circle) {
+        if piece.parent is some(parent) {
+          result.circles[parent] is some(group)
+            and is_inside(circle, group, result.padding, result.side())
+        } else {
+          fills(circle, canvas)
+        }
+      }
+    }
+  }
+
+  claim if succeeds {
+    every i, one in result.circles {
+      every j, other in result.circles {
+        if i != j
+            and pieces[i].parent is some(parent)
+            and pieces[j].parent == parent
+            and one is some(a)
+            and other is some(b) {
+          are_spaced(a, b, result.padding, result.side())
+        }
+      }
+    }
+  }
+
+  claim if succeeds {
+    every at, piece in pieces {
+      if piece.kind is not :open and result.circles[at] is some(circle) {
+        is_sized_by(circle, piece.total, at, result.unit_radius)
+      }
+    }
+  }
+
   start = pieces.first() else return Chart { canvas, circles: [], unit_radius: 0.0, padding }
 
   // A closed start has no gaps, so any padding fits.
   if start.kind.is_solid() {
+    prove if pieces.size > 1 { pieces[1].parent == 0 }
     circle = Circle { x: canvas.width / 2.0, y: canvas.height / 2.0, radius: canvas.inner_radius() }
     unit_radius = circle.radius / start.total.sqrt()
     return Chart { canvas, circles: [circle], unit_radius, padding }
@@ -154,8 +253,13 @@ fn pack_pieces(pieces: [Piece], canvas: Canvas, padding: F64) -> Chart fails Pac
 
 // Returns a tree with a group for each open piece, and a leaf for each solid one.
 fn tree_of(pieces: [Piece]) -> Tree fails TreeError {
+  proved require pieces.size > 0, are_nested(pieces), pieces[0].kind is :open
+  claim if succeeds { mirrors(result, pieces) }
+
   var tree = Tree.new("")
-  for piece in pieces {
+  for at, piece in pieces {
+    invariant mirrors(tree, pieces[..max(at, 1)])
+
     parent = piece.parent else continue
     if piece.kind.is_solid() {
       tree.add_leaf(parent, "", piece.total)
@@ -166,3 +270,29 @@ fn tree_of(pieces: [Piece]) -> Tree fails TreeError {
 
   tree
 }
+
+spec fn mirrors(tree: Tree, pieces: [Piece]) -> Bool {
+  tree.nodes.size == pieces.size and every at, node in tree.nodes {
+    node.parent == pieces[at].parent and match node.kind {
+      :group => pieces[at].kind is :open
+      :leaf(weight) => pieces[at].kind is not :open and identical(weight, pieces[at].total)
+    }
+  }
+}
+
+spec fn Request.is_met_by(self, overview: Overview) -> Bool {
+  identical(overview.chart.canvas, @canvas) and overview.chart.padding >= @padding
+}
+
+// The circle is as large as a leaf of this total. A closed start has to fill the canvas exactly, so
+// there the unit radius follows from the circle.
+spec fn is_sized_by(circle: Circle, total: F64, at: Size, unit_radius: F64) -> Bool {
+  if at == 0 {
+    identical(unit_radius, circle.radius / total.sqrt())
+  } else {
+    identical(circle.radius, unit_radius * total.sqrt())
+  }
+}
+
+// Returns the canvas's longer side, which the tolerance is a share of.
+spec fn Chart.side(self) -> F64 { max(@canvas.width, @canvas.height) }

@@ -1,6 +1,6 @@
 // This file is only here for its proofs, and the package's users can't import it.
 
-import ./circles { Chart, Circle, Label, LabelSize, Node, View, is_to_scale }
+import ./circles { Chart, Circle, Label, LabelSize, Node, Overview, View, is_to_scale }
 
 // A function that takes a closure is only proved if something calls it.
 pub fn labels_of_any_sizes(chart: Chart, view: View, sizes: [LabelSize?]) -> List<Label> {
@@ -35,6 +35,16 @@ pub proof fn area_follows_weight(circle: Circle, node: Node, unit_radius: F64) {
     fair = unit_radius * unit_radius * weight
     (circle.radius * circle.radius - fair).abs() <= 1e-14 * fair
   }
+}
+
+// The same goes for an overview's solid bubbles and their totals, whatever their kinds.
+pub proof fn area_follows_total(overview: Overview, at: Size) {
+  require 0 < at < overview.bubbles.size, overview.bubbles[at].kind.is_solid()
+  require 1e-15 <= overview.chart.unit_radius <= 1e15, 1e-25 <= overview.bubbles[at].total <= 1e25
+
+  spec radius = overview.bubbles[at].circle.radius
+  spec fair = overview.chart.unit_radius * overview.chart.unit_radius * overview.bubbles[at].total
+  claim (radius * radius - fair).abs() <= 1e-14 * fair
 }
 
 // `View {}` leaves every circle where it is.

@@ -35,12 +35,12 @@ pub spec fn members_are_inside(tree: Tree, circles: [Circle?], padding: F64, sid
   }
 }
 
-spec fn are_spaced(a: Circle, b: Circle, padding: F64, side: F64) -> Bool {
+pub spec fn are_spaced(a: Circle, b: Circle, padding: F64, side: F64) -> Bool {
   opaque
   distance(a, b, side) - a.radius / side - b.radius / side >= padding / side - 1e-12
 }
 
-spec fn is_inside(circle: Circle, group: Circle, padding: F64, side: F64) -> Bool {
+pub spec fn is_inside(circle: Circle, group: Circle, padding: F64, side: F64) -> Bool {
   group.radius / side - distance(circle, group, side) - circle.radius / side
     >= padding / side - 1e-12
 }

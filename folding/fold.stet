@@ -19,8 +19,21 @@ pub data Folding {
 }
 
 pub fn fold(tree: Tree, outline: Outline, cut_off: F64, levels: Int?) -> Folding {
+  proved require outline.suits(tree)
+  claim are_nested(result.pieces)
+
   var pieces = List<Piece>(), stand_ins = List<Size?>()
   for id, node in tree.nodes {
+    invariant are_nested(pieces)
+    invariant if id <= outline.start { pieces.is_empty() }
+    invariant every earlier in 0..id {
+      (stand_ins[earlier] is none) == (outline.depths[earlier] is none)
+    }
+
+    invariant every slot in stand_ins {
+      if slot is some(at) { at < pieces.size }
+    }
+
     parent = if node.parent is some(group) { stand_ins[group] } else { none }
     stand_ins.push(
       if outline.depths[id] is none {
@@ -77,4 +90,15 @@ pub fn Folding.leaf_counts(self, tree: Tree) -> List<Size> {
   }
 
   counts
+}
+
+// Every piece but the first lies in an open one that comes before it.
+pub spec fn are_nested(pieces: [Piece]) -> Bool {
+  every at, piece in pieces {
+    if piece.parent is some(parent) {
+      parent < at and pieces[parent].kind is :open
+    } else {
+      at == 0
+    }
+  }
 }

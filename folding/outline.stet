@@ -37,6 +37,8 @@ pub data Outline {
 }
 
 pub fn Outline.new(tree: Tree, start: Start) -> Outline {
+  claim result.suits(tree)
+
   depths = depths_below(tree, start)
   var members = List.filled(tree.nodes.size, List<Id>())
   for id, node in tree.nodes {
@@ -59,10 +61,18 @@ pub fn Outline.new(tree: Tree, start: Start) -> Outline {
 }
 
 fn depths_below(tree: Tree, start: Start) -> List<Size?> {
+  claim hang_from(tree, start.id(), result)
+
   has_weight = tree.has_weight_by_id()
   chosen = if start is :rest(rest) { Set.of(rest.members) } else { Set<Id>() }
   var depths = List<Size?>()
   for id, node in tree.nodes {
+    invariant every at in 0..id {
+      if depths[at] is not none and at != start.id() {
+        at > start.id() and tree.nodes[at].parent is some(parent) and depths[parent] is not none
+      }
+    }
+
     depths.push(
       if not has_weight[id] {
         none
@@ -96,4 +106,15 @@ pub fn Outline.is_small(self, id: Id, cut_off: F64) -> Bool { @totals[id] < cut_
 
 internal fn Outline.rest(self, group: Id, take members: List<Id>) -> Rest {
   Rest { group, members, stamp: @stamp }
+}
+
+pub spec fn Outline.suits(self, tree: Tree) -> Bool { hang_from(tree, @start, @depths) }
+
+// Every node that isn't left out is the start, or comes after it in a group that isn't left out.
+spec fn hang_from(tree: Tree, start: Id, depths: [Size?]) -> Bool {
+  depths.size == tree.nodes.size and every id, depth in depths {
+    if depth is not none and id != start {
+      id > start and tree.nodes[id].parent is some(parent) and depths[parent] is not none
+    }
+  }
 }
