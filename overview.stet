@@ -103,6 +103,8 @@ pub fn pack_overview(
     identical(result.chart.canvas, canvas) and result.chart.padding >= padding
   }
 
+  claim if succeeds { result.counts_each_leaf_once(tree, start) }
+
   if not canvas.is_valid() { fail PackError.bad_canvas(canvas) }
   if not (padding.is_finite() and padding >= 0.0) { fail PackError.bad_padding(padding) }
   if detail is :cut_off(weight) and not weight >= 0.0 { fail OverviewError.bad_cut_off(weight) }
@@ -130,7 +132,7 @@ type Request { outline: Outline, canvas: Canvas, padding: F64, levels: Int? }
 // Returns the overview at a cut-off that serves, where the next lower one doesn't.
 fn Request.overview_down_to(self, tree: Tree, radius: F64) -> Overview {
   proved require @outline.suits(tree)
-  claim @is_met_by(result)
+  claim @is_met_by(tree, result)
 
   // Solid circles can't cover more than the start does, so no leaf is larger than its share of that
   // area. This spares a large tree its most costly packings. The 1% is far more than any rounding.
@@ -143,7 +145,7 @@ fn Request.overview_down_to(self, tree: Tree, radius: F64) -> Overview {
   // does, with infinity past the end. Those between needn't be in any pattern.
   var low = 0, high = candidates.size
   while low < high {
-    invariant @is_met_by(best)
+    invariant @is_met_by(tree, best)
 
     at = if low == 0 { 0 } else { (low + high) / 2 }
     if @overview_that_serves(tree, candidates[at], radius) is some(overview) {
@@ -159,7 +161,7 @@ fn Request.overview_down_to(self, tree: Tree, radius: F64) -> Overview {
 
 fn Request.overview_that_serves(self, tree: Tree, cut_off: F64, radius: F64) -> Overview? {
   proved require @outline.suits(tree)
-  claim if result is some(overview) { @is_met_by(overview) }
+  claim if result is some(overview) { @is_met_by(tree, overview) }
 
   // The canvas and the padding have been checked, so it can only be too crowded.
   overview = @overview_at(tree, cut_off) catch _ { return none }
@@ -168,7 +170,7 @@ fn Request.overview_that_serves(self, tree: Tree, cut_off: F64, radius: F64) -> 
 
 fn Request.overview_at(self, tree: Tree, cut_off: F64) -> Overview fails PackError {
   proved require @outline.suits(tree)
-  claim if succeeds { @is_met_by(result) }
+  claim if succeeds { @is_met_by(tree, result) }
 
   folding = fold(tree, @outline, cut_off, @levels)
   chart = pack_pieces(folding.pieces, @canvas, @padding)
@@ -178,8 +180,10 @@ fn Request.overview_at(self, tree: Tree, cut_off: F64) -> Overview fails PackErr
     invariant every i, bubble in bubbles {
       identical(chart.circles[i], some(bubble.circle))
         and identical(bubble.kind, folding.pieces[i].kind)
+        and bubble.id == folding.pieces[i].id
         and identical(bubble.total, folding.pieces[i].total)
         and bubble.parent == folding.pieces[i].parent
+        and bubble.leaves == counts[i]
     }
 
     circle = chart.circles[at] else bad_packing("gave no circle to a piece that has weight")
@@ -280,8 +284,38 @@ spec fn mirrors(tree: Tree, pieces: [Piece]) -> Bool {
   }
 }
 
-spec fn Request.is_met_by(self, overview: Overview) -> Bool {
-  identical(overview.chart.canvas, @canvas) and overview.chart.padding >= @padding
+spec fn Request.is_met_by(self, tree: Tree, overview: Overview) -> Bool {
+  identical(overview.chart.canvas, @canvas)
+    and overview.chart.padding >= @padding
+    and overview.counts_its_leaves(tree)
+    and overview.stand_ins.size == @outline.depths.size
+    and every id, slot in overview.stand_ins { (slot is none) == (@outline.depths[id] is none) }
+}
+
+// The leaves that have a stand-in are the positive ones within the start, and they're all counted.
+pub spec fn Overview.counts_each_leaf_once(self, tree: Tree, start: Start) -> Bool {
+  @counts_its_leaves(tree) and every id, node in tree.nodes {
+    if node.kind is :leaf(weight) {
+      (@stand_in(id) is not none) == (weight > 0.0 and outlines.is_within(tree, start, id))
+    }
+  }
+}
+
+// A leaf's stand-in is a solid bubble that it lies in, and a solid bubble counts just the leaves
+// that it stands for.
+spec fn Overview.counts_its_leaves(self, tree: Tree) -> Bool {
+  every id, node in tree.nodes {
+    if node.kind is :leaf(_) and @stand_in(id) is some(at) {
+      at < @bubbles.size
+        and @bubbles[at].kind is not :open
+        and folds.covers(tree, @bubbles[at].kind, @bubbles[at].id, id)
+    }
+  }
+    and every at, bubble in @bubbles {
+      if bubble.kind is not :open {
+        bubble.leaves == folds.leaves_at(tree, @stand_ins, at, tree.nodes.size)
+      }
+    }
 }
 
 // The circle is as large as a leaf of this total. A closed start has to fill the canvas exactly, so

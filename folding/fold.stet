@@ -1,7 +1,7 @@
 // Decides which circles an overview has at one cut-off, before any of them is placed.
 
 import ../tree { Id, Tree }
-import ./outline { Outline, Rest }
+import ./outline { Outline, Rest, is_within }
 
 pub type BubbleKind = leaf | open | closed | rest(Rest)
 
@@ -21,6 +21,15 @@ pub data Folding {
 pub fn fold(tree: Tree, outline: Outline, cut_off: F64, levels: Int?) -> Folding {
   proved require outline.suits(tree)
   claim are_nested(result.pieces)
+  claim result.stand_ins.size == tree.nodes.size
+  claim every id, slot in result.stand_ins { (slot is none) == (outline.depths[id] is none) }
+  claim every id, slot in result.stand_ins {
+    if slot is some(at) {
+      at < result.pieces.size
+        and (tree.nodes[id].kind is :group or result.pieces[at].kind is not :open)
+        and covers(tree, result.pieces[at].kind, result.pieces[at].id, id)
+    }
+  }
 
   var pieces = List<Piece>(), stand_ins = List<Size?>()
   for id, node in tree.nodes {
@@ -30,8 +39,19 @@ pub fn fold(tree: Tree, outline: Outline, cut_off: F64, levels: Int?) -> Folding
       (stand_ins[earlier] is none) == (outline.depths[earlier] is none)
     }
 
-    invariant every slot in stand_ins {
-      if slot is some(at) { at < pieces.size }
+    invariant every earlier, slot in stand_ins {
+      if slot is some(at) {
+        at < pieces.size
+          and (pieces[at].kind is not :open
+            or (tree.nodes[earlier].kind is :group and pieces[at].id == earlier))
+          and covers(tree, pieces[at].kind, pieces[at].id, earlier)
+      }
+    }
+
+    invariant every at, piece in pieces {
+      if piece.kind is :rest(rest) {
+        at > 0 and rest.group == pieces[at - 1].id and has_every_small(outline, cut_off, rest)
+      }
     }
 
     parent = if node.parent is some(group) { stand_ins[group] } else { none }
@@ -66,6 +86,13 @@ fn is_closed(outline: Outline, group: Id, cut_off: F64, levels: Int?) -> Bool {
 
 // Returns the rest circle of the open group at this position, if it has two or more small members.
 fn rest_of(outline: Outline, group: Id, at: Size, cut_off: F64) -> Piece? {
+  claim if result is some(piece) {
+    piece.parent == at
+      and piece.kind is :rest(rest)
+      and rest.group == group
+      and has_every_small(outline, cut_off, rest)
+  }
+
   members = outline.members[group].filter(id => outline.is_small(id, cut_off))
   if members.size < 2 { return none }
 
@@ -80,12 +107,26 @@ fn has_rest(pieces: [Piece], at: Size) -> Bool {
 
 // Returns the number of positive leaves in each piece.
 pub fn Folding.leaf_counts(self, tree: Tree) -> List<Size> {
+  proved require are_nested(@pieces), @stand_ins.size == tree.nodes.size
+  claim result.size == @pieces.size
+  claim every at, piece in @pieces {
+    if piece.kind is not :open {
+      result[at] == leaves_at(tree, @stand_ins, at, tree.nodes.size)
+    }
+  }
+
   var counts: List<Size> = List.filled(@pieces.size, 0)
   for id, node in tree.nodes {
+    invariant every at, count in counts { count == leaves_at(tree, @stand_ins, at, id) }
+
     if node.kind is :leaf(_) and @stand_ins[id] is some(at) { counts[at] += 1 }
   }
 
   for at, piece in reverse @pieces {
+    invariant every i, count in counts {
+      if @pieces[i].kind is not :open { count == leaves_at(tree, @stand_ins, i, tree.nodes.size) }
+    }
+
     if piece.parent is some(parent) { counts[parent] += counts[at] }
   }
 
@@ -100,5 +141,27 @@ pub spec fn are_nested(pieces: [Piece]) -> Bool {
     } else {
       at == 0
     }
+  }
+}
+
+// Returns how many of the leaves with ids under `end` have this stand-in.
+pub spec fn leaves_at(tree: Tree, stand_ins: [Size?], at: Size, end: Size) -> Int {
+  range_list(0, end).count(id => {
+    tree.nodes.get(id)?.kind is some(:leaf(_)) and stand_ins.get(id) == some(some(at))
+  })
+}
+
+// The node lies in the circle of this kind and id.
+pub spec fn covers(tree: Tree, kind: BubbleKind, id: Id, node: Id) -> Bool {
+  if kind is :rest(rest) {
+    node > rest.group and is_within(tree, :rest(rest), node)
+  } else {
+    is_within(tree, :group(id), node)
+  }
+}
+
+spec fn has_every_small(outline: Outline, cut_off: F64, rest: Rest) -> Bool {
+  rest.group < outline.members.size and every id in outline.members[rest.group] {
+    if id < outline.totals.size and outline.is_small(id, cut_off) { rest.members.has(id) }
   }
 }

@@ -37,7 +37,8 @@ pub data Outline {
 }
 
 pub fn Outline.new(tree: Tree, start: Start) -> Outline {
-  claim result.suits(tree)
+  claim result.suits(tree) and result.start == start.id()
+  claim keeps_what_is_within(tree, start, result.depths)
 
   depths = depths_below(tree, start)
   var members = List.filled(tree.nodes.size, List<Id>())
@@ -62,6 +63,7 @@ pub fn Outline.new(tree: Tree, start: Start) -> Outline {
 
 fn depths_below(tree: Tree, start: Start) -> List<Size?> {
   claim hang_from(tree, start.id(), result)
+  claim keeps_what_is_within(tree, start, result)
 
   has_weight = tree.has_weight_by_id()
   chosen = if start is :rest(rest) { Set.of(rest.members) } else { Set<Id>() }
@@ -71,6 +73,10 @@ fn depths_below(tree: Tree, start: Start) -> List<Size?> {
       if depths[at] is not none and at != start.id() {
         at > start.id() and tree.nodes[at].parent is some(parent) and depths[parent] is not none
       }
+    }
+
+    invariant every at in 0..id {
+      (depths[at] is not none) == (has_weight[at] and is_within(tree, start, at))
     }
 
     depths.push(
@@ -108,13 +114,52 @@ internal fn Outline.rest(self, group: Id, take members: List<Id>) -> Rest {
   Rest { group, members, stamp: @stamp }
 }
 
-pub spec fn Outline.suits(self, tree: Tree) -> Bool { hang_from(tree, @start, @depths) }
+pub spec fn Outline.suits(self, tree: Tree) -> Bool {
+  hang_from(tree, @start, @depths)
+    and @totals.size == tree.nodes.size
+    and @members.size == tree.nodes.size
+    and every id, node in tree.nodes {
+      if id != @start and @depths[id] is not none and node.parent is some(parent) {
+        @members[parent].has(id)
+      }
+    }
+}
 
 // Every node that isn't left out is the start, or comes after it in a group that isn't left out.
 spec fn hang_from(tree: Tree, start: Id, depths: [Size?]) -> Bool {
   depths.size == tree.nodes.size and every id, depth in depths {
     if depth is not none and id != start {
       id > start and tree.nodes[id].parent is some(parent) and depths[parent] is not none
+    }
+  }
+}
+
+// The node is the start, or lies below it. Below a rest circle, that's by way of one of its
+// members.
+pub spec fn is_within(tree: Tree, start: Start, id: Id) -> Bool {
+  decreases id
+
+  match start {
+    :group(group) => if id == group { return true }
+    :rest(rest) => {
+      if id == rest.group { return true }
+      if id < tree.nodes.size and tree.nodes[id].parent == rest.group {
+        return rest.members.has(id)
+      }
+    }
+  }
+
+  id < tree.nodes.size
+    and tree.nodes[id].parent is some(parent)
+    and parent < id
+    and is_within(tree, start, parent)
+}
+
+// The leaves that aren't left out are just the positive ones within the start.
+pub spec fn keeps_what_is_within(tree: Tree, start: Start, depths: [Size?]) -> Bool {
+  depths.size == tree.nodes.size and every id, node in tree.nodes {
+    if node.kind is :leaf(weight) {
+      (depths[id] is not none) == (weight > 0.0 and is_within(tree, start, id))
     }
   }
 }
