@@ -105,6 +105,27 @@ pub fn pack_overview(
 
   claim if succeeds { result.counts_each_leaf_once(tree, start) }
 
+  // A cut-off that's given is kept, and one that's chosen serves.
+  claim if succeeds and detail is :cut_off(weight) { identical(result.cut_off, weight) }
+  claim if succeeds and detail is :smallest_radius(radius) { result.serves(radius) }
+
+  // Each refusal has its cause, and only padding at a given cut-off can be too crowded.
+  spec is_good_canvas = 1e-30 <= canvas.width <= 1e30 and 1e-30 <= canvas.height <= 1e30
+  spec is_good_padding = padding.is_finite() and padding >= 0.0
+  spec is_bad_cut_off = detail is :cut_off(weight) and (weight.is_nan() or weight < 0.0)
+  spec is_bad_radius =
+    detail is :smallest_radius(radius) and (not radius.is_finite() or radius < 0.0)
+  spec is_bad_levels = levels is some(count) and count < 0
+  claim if not is_good_canvas or not is_good_padding { fails }
+  claim if is_bad_cut_off or is_bad_radius or is_bad_levels { fails }
+  claim if fails :bad_canvas(_) { not is_good_canvas }
+  claim if fails :bad_padding(_) { not is_good_padding }
+  claim if fails :bad_cut_off(_) { is_bad_cut_off }
+  claim if fails :bad_radius(_) { is_bad_radius }
+  claim if fails :bad_levels(_) { is_bad_levels }
+  claim if fails :too_crowded(most) { detail is :cut_off(_) and most < padding and padding > 0.0 }
+  claim terminates
+
   if not canvas.is_valid() { fail PackError.bad_canvas(canvas) }
   if not (padding.is_finite() and padding >= 0.0) { fail PackError.bad_padding(padding) }
   if detail is :cut_off(weight) and not weight >= 0.0 { fail OverviewError.bad_cut_off(weight) }
@@ -132,7 +153,7 @@ type Request { outline: Outline, canvas: Canvas, padding: F64, levels: Int? }
 // Returns the overview at a cut-off that serves, where the next lower one doesn't.
 fn Request.overview_down_to(self, tree: Tree, radius: F64) -> Overview {
   proved require @outline.suits(tree)
-  claim @is_met_by(tree, result)
+  claim @is_met_by(tree, result) and result.serves(radius)
 
   // Solid circles can't cover more than the start does, so no leaf is larger than its share of that
   // area. This spares a large tree its most costly packings. The 1% is far more than any rounding.
@@ -145,7 +166,8 @@ fn Request.overview_down_to(self, tree: Tree, radius: F64) -> Overview {
   // does, with infinity past the end. Those between needn't be in any pattern.
   var low = 0, high = candidates.size
   while low < high {
-    invariant @is_met_by(tree, best)
+    invariant @is_met_by(tree, best) and best.serves(radius)
+    decreases high - low
 
     at = if low == 0 { 0 } else { (low + high) / 2 }
     if @overview_that_serves(tree, candidates[at], radius) is some(overview) {
@@ -161,7 +183,7 @@ fn Request.overview_down_to(self, tree: Tree, radius: F64) -> Overview {
 
 fn Request.overview_that_serves(self, tree: Tree, cut_off: F64, radius: F64) -> Overview? {
   proved require @outline.suits(tree)
-  claim if result is some(overview) { @is_met_by(tree, overview) }
+  claim if result is some(overview) { @is_met_by(tree, overview) and overview.serves(radius) }
 
   // The canvas and the padding have been checked, so it can only be too crowded.
   overview = @overview_at(tree, cut_off) catch _ { return none }
@@ -170,7 +192,13 @@ fn Request.overview_that_serves(self, tree: Tree, cut_off: F64, radius: F64) -> 
 
 fn Request.overview_at(self, tree: Tree, cut_off: F64) -> Overview fails PackError {
   proved require @outline.suits(tree)
-  claim if succeeds { @is_met_by(tree, result) }
+  claim if succeeds {
+    @is_met_by(tree, result) and identical(result.cut_off, cut_off)
+  }
+
+  claim if fails {
+    fails :too_crowded(most) and most < @padding and @padding > 0.0
+  }
 
   folding = fold(tree, @outline, cut_off, @levels)
   chart = pack_pieces(folding.pieces, @canvas, @padding)
@@ -196,7 +224,11 @@ fn Request.overview_at(self, tree: Tree, cut_off: F64) -> Overview fails PackErr
 
 // Returns a chart whose ids are the pieces' positions.
 fn pack_pieces(pieces: [Piece], canvas: Canvas, padding: F64) -> Chart fails PackError {
-  proved require canvas.is_valid(), padding >= 0.0, are_nested(pieces)
+  proved require canvas.is_valid(), padding.is_finite(), padding >= 0.0, are_nested(pieces)
+  claim if fails {
+    fails :too_crowded(most) and most < padding and padding > 0.0
+  }
+
   claim if succeeds {
     identical(result.canvas, canvas) and result.padding >= padding
   }
@@ -290,6 +322,11 @@ spec fn Request.is_met_by(self, tree: Tree, overview: Overview) -> Bool {
     and overview.counts_its_leaves(tree)
     and overview.stand_ins.size == @outline.depths.size
     and every id, slot in overview.stand_ins { (slot is none) == (@outline.depths[id] is none) }
+}
+
+// A leaf as heavy as the cut-off would have at least this radius.
+pub spec fn Overview.serves(self, radius: F64) -> Bool {
+  @cut_off == F64.infinity() or @chart.unit_radius * @cut_off.sqrt() >= radius
 }
 
 // The leaves that have a stand-in are the positive ones within the start, and they're all counted.
