@@ -254,3 +254,21 @@ test "a smallest radius gives a start with no weight an infinite cut-off" {
   overview = pack_overview(flat_tree([0.0]), canvas, 4.0, :smallest_radius(each(0.0, 3.0)))
   expect overview.bubbles.is_empty() and overview.cut_off == F64.infinity()
 }
+
+test "a rest circle is placed before a sibling of its own size" {
+  overview = pack_overview(flat_tree([2.0, 1.0, 1.0]), canvas, 0.0, :cut_off(2.0))
+  [_, rest, leaf] = overview.bubbles else panic("there should be three circles")
+  expect rest.kind is :rest(_) and is_near(rest.circle.x, 250.0) and is_near(leaf.circle.x, 550.0)
+}
+
+fn refusal(detail: circles.Detail, levels: Int? = none) -> Text {
+  _ = pack_overview(letters(), canvas, 4.0, detail, levels: levels) catch error { return "{error}" }
+  panic("it should have been refused")
+}
+
+test "a refusal says what's wrong, with its number" {
+  expect refusal(:cut_off(-1.0)) == "a cut-off has to be a number that isn't negative, but it's -1"
+  expect refusal(:smallest_radius(-2.0))
+    == "a radius has to be finite and not negative, but it's -2"
+  expect refusal(:cut_off(1.0), -3) == "the number of levels can't be negative, but it's -3"
+}
