@@ -1,5 +1,5 @@
 # circles
-Packs a weighted hierarchy as nested circles, for a bubble chart. You give it a tree, a canvas and the padding that you want. It gives you each circle's center and radius, the labels that have room, and the transform that zooms to any group. It draws nothing itself, and uses no ports.
+Packs a weighted hierarchy as nested circles, for a bubble chart. You give it a tree, a canvas and the padding that you want. It gives you each circle's center and radius, the labels that have room, and the transform that zooms to any group. It can also fold a large tree into an overview that a reader can open. It draws nothing itself, and uses no ports.
 
 Add it to a program with `stet add PATH_TO_THIS_FOLDER viz/circles`, and then:
 
@@ -55,6 +55,86 @@ demo/main.stet draws a larger chart as SVG. Build it with `stet build demo/main.
 | `view.apply(circle)` | Returns where a circle appears. The view's `scale`, `shift_x` and `shift_y` are also an SVG or canvas transform. |
 | `chart.labels(view, measure)`, `chart.label(id, view, size)` | Return the labels whose boxes, centered in their circles, fit inside them and on the canvas. A group's label lies over its members, so label either the leaves or one level of groups. |
 
+## Overviews
+A large tree may have no room for padding, and most of its leaves are too small to see. An overview folds those away, and you open a group or a rest circle by making another overview that starts there.
+
+```stet
+import viz/circles { Canvas, Overview, Tree, root }
+
+fn show(tree: Tree, overview: Overview) {
+  Console.print("cut-off {overview.cut_off}")
+  for bubble in overview.bubbles {
+    name = tree.nodes[bubble.id].name
+    title: Text = if bubble.kind is :rest(rest) {
+      "{rest.members.size} more in {name}"
+    } else {
+      name
+    }
+
+    Console.print("  {title}: total {bubble.total}, radius {bubble.circle.radius.round()}")
+  }
+}
+
+fn main() {
+  var tree = Tree.new("home")
+  tree.add_leaf(root, "film.mp4", 900_000.0)
+  mail = tree.add_group(root, "mail")
+  for i in 0..10_000 { tree.add_leaf(mail, "{i}.eml", 10.0) }
+  todo = tree.add_leaf(root, "todo.txt", 40.0)
+  tree.add_leaf(root, "notes.txt", 10.0)
+
+  canvas = Canvas { width: 900.0, height: 900.0 }
+  overview = circles.pack_overview(tree, canvas, 2.0, :smallest_radius(3.0))
+  show(tree, overview)
+
+  // Open the rest circle that hides todo.txt. To open a group, start at `:group(bubble.id)`.
+  if overview.stand_in(todo) is some(at) and overview.bubbles[at].kind is :rest(rest) {
+    show(tree, circles.pack_overview(tree, canvas, 2.0, :smallest_radius(3.0), start: :rest(rest)))
+  }
+}
+```
+```text
+cut-off 100000
+  home: total 1000050, radius 450
+  2 more in home: total 50, radius 2
+  film.mp4: total 900000, radius 335
+  mail: total 100000, radius 112
+cut-off 10
+  home: total 50, radius 450
+  todo.txt: total 40, radius 298
+  notes.txt: total 10, radius 149
+```
+
+A node's *total* is the weight of all the leaves at or below it, and a node whose total is zero is ignored. A member is *small* if its total is less than the cut-off. Each of an overview's circles is a `Bubble`, of one of these kinds:
+
+| Kind | What it is |
+|-|-|
+| `:closed` | A group whose members are all small, or that lies `levels` below the start. Nothing is drawn inside it. |
+| `:open` | Any other group. |
+| `:rest(rest)` | The small members of an open group, if there are two or more. `rest.members` has their ids, in order. |
+| `:leaf` | A leaf that has its own circle. |
+
+All but `:open` are *solid*, and as large as a leaf of their total would be.
+
+| Call | What it does |
+|-|-|
+| `pack_overview(tree, canvas, padding, :cut_off(weight))` | Returns an `Overview` at that cut-off, which may be infinite. It fails with `:too_crowded` if the padding doesn't fit. |
+| `pack_overview(tree, canvas, padding, :smallest_radius(radius))` | Chooses the cut-off, and is never too crowded. |
+| `start: :group(id)`, `start: :rest(rest)` | Shows only that group, or that rest circle from an earlier overview of this tree. Its circle fills the canvas. The default is the root. |
+| `levels: n` | Closes the groups that lie n levels below the start. By default there's no limit. |
+| `overview.bubbles` | Has the circles, with groups before their members. Each has its `kind`, its `circle`, its node's `id` (a rest circle has its group's), its `total`, its count of positive `leaves`, and its `parent`'s position in this list. It's empty if the start has no weight. |
+| `overview.stand_in(id)` | Returns the position in `bubbles` of a node's own circle, or of the solid one that hides it. It's none if the node is ignored or outside the start. |
+| `overview.cut_off`, `overview.chart.padding`, `overview.chart.unit_radius` | Are the cut-off, the actual gap, and the radius of a leaf of weight 1. |
+| `overview.chart.zoom_to(at)`, `overview.chart.labels(view, measure)` | Zoom and label as for any chart. **This chart's ids are positions in `bubbles`,** and not your tree's ids, so a label's node is `overview.bubbles[label.id].id`. |
+
+It refuses a bad canvas or padding as `pack` does. It also refuses a start that isn't a group or a rest circle of this tree, negative levels, a cut-off or a radius that's negative or not a number, an infinite radius, and a start whose total overflows.
+
+A cut-off *serves* if the padding fits and a leaf of that weight would have at least the smallest radius, and infinity always serves. Of infinity and the totals within the start, the package takes the lowest if it serves, and otherwise one that serves where the next lower doesn't. Giving that cut-off yourself gives the same overview.
+- **Some circles can still be smaller than the radius,** such as a lone small member, or the rest circle above.
+- **Equal members fold together.** If there isn't room for them all, their group stays closed even as the start, like the mail above at a radius of 5.
+
+On a canvas of 900 by 900, a million leaves at a radius of 3 took 0.2 to 3 seconds with a padding of 2. With no padding, trees that also had a million groups took up to 17.
+
 ## Padding and tolerance
 - **The tolerance is 1e-12 of the canvas's longer side.** Siblings keep the padding between them, children keep it from their parent's rim, and every circle is on the canvas, to within that. A zoom magnifies it with everything else, and stops at `max_zoom`, which is 1e12 times.
 - **The gap is the same at every depth,** and never less than you asked for. It's nearly always within 0.1% of that. It can be well over that where slightly larger leaves would rearrange a group, and the most seen in four million generated charts was 15% more. The leaves are then smaller than they might be, so a slightly different padding may give much larger ones.
@@ -76,6 +156,8 @@ It's also checked that `chart.padding` is finite, and that `unit_radius` is posi
 
 The search for the leaves' size panics sooner than give up, which no known input makes it do. It's proved to return only when the gap is within about 0.1% of your padding, or when leaves at most 0.1% larger would leave too little. Much larger ones may still fit. A padding under 1e-50 of the root's radius counts as that much.
 
+An overview with an open start is laid out by `pack`, so it gets the same checks. It's also checked that every bubble got a circle, and that an infinite cut-off wasn't too crowded.
+
 ### Proved
 Of `pack`:
 - Every positive leaf has exactly one circle, and a leaf of weight zero has none. A group has a circle just when one of its members does.
@@ -83,6 +165,14 @@ Of `pack`:
 - The root's circle is centered and fills the canvas's shorter side, and `chart.padding` is at least what you asked for.
 - It refuses a bad canvas or a bad padding just when the table above says. It only says `:too_crowded` of a tree that has a positive leaf and some padding, and then names less than you asked for.
 - It always ends, and placing a circle can't run out of links or step off the chain. It can only panic at the checks above, on a position that's too far out for the grid or not a number, or by running out of stack or memory. This assumes that Stet's library works as it says.
+
+Of `pack_overview`:
+- Every positive leaf within the start has a solid circle that stands for it, and no other leaf has one. That's its own, or a closed group or a rest circle that it lies in. A solid circle's count of leaves is just the number that it stands for, so each is counted once.
+- Below the start, every solid circle's radius is `unit_radius` times the square root of its `total`. So its area is proportional to that, within the same limits as a leaf's. A closed start's `unit_radius` is its radius divided by the square root of its total. That the totals are right is only tested.
+- The start fills the canvas, every other circle comes after its open group, and the gap is at least what you asked for. The circles keep that gap from their siblings and their group's rim, which rests on the check above.
+- `overview.chart` has just the bubbles' circles, so what's proved of views and labels holds for them.
+- A cut-off that you give is the one reported. At one that it chooses, a leaf of that weight has at least your radius, or the cut-off is infinite. It never says `:too_crowded` of a smallest radius.
+- It refuses a bad canvas, padding, cut-off, radius or number of levels, and never blames one that's good. It always ends.
 
 Of views:
 - `zoom_to` has a view of each node that has a circle, and of no other. The view centers that circle, to within 2e-15 of the canvas's longer side, magnified by the zoom. That's 0.2% of it at `max_zoom`. The circle spans the canvas's shorter side to 1 part in 1e12, or else it's smaller and the scale is 1e12.
@@ -100,6 +190,9 @@ It's also proved that a tree accepts exactly the nodes described above, and is u
 - That the check is quick, whatever the order of a group's members.
 - That equal siblings are placed in the order they were added, and that with no padding a group's only member has the group's circle.
 - That `measure` is asked once about each node that has a circle, and about no other.
+- Which of an overview's groups are closed, which members share a rest circle, each circle's total, an open group's count of leaves, and which circle stands for a group. Generated overviews are compared with a plain model of those rules.
+- That a chosen cut-off is a candidate, that the lowest or next lower one wouldn't have served, and that giving it yourself gives the same overview.
+- That just the bad starts and the totals that overflow are refused, and that `pack_overview` doesn't panic. A rest circle's tree is recognized by a 64-bit hash.
 - What the packing does when a link on the chain has no room, or none has. No known tree gets there, so the tests block the links by hand.
 
-The tests compare every pair in generated charts, without the package's own check. test/large.stet measures the gaps in trees of 50,000 leaves, and test/importer.sh proves and runs the example above as a program of its own.
+The tests compare every pair in generated charts, without the package's own check. test/large.stet measures the gaps in trees of 50,000 leaves, test/large_overview.stet times overviews of a million, and test/importer.sh proves and runs each example above as a program of its own.

@@ -1,5 +1,5 @@
 #!/bin/sh
-# Builds README.md's example as a program of its own. An importer has to repeat some of this
+# Builds each of README.md's examples as a program of its own. An importer has to repeat some of this
 # package's proofs, without the files in proofs/, so a proof that only just passes here could stop
 # their release.
 set -eu
@@ -8,15 +8,23 @@ package=$PWD
 work=$(mktemp -d)
 trap 'rm -rf "$work"' EXIT
 
-block() { sed -n "/^\`\`\`$1\$/,/^\`\`\`\$/p" "$package/README.md" | sed '1d;$d'; }
+# Prints the block that's number $2 among those in the language $1.
+block() {
+  awk -v fence="\`\`\`$1" -v wanted="$2" '
+    /^```/ { inside = $0 == fence && ++seen == wanted; next }
+    inside' "$package/README.md"
+}
 
 stet new "$work/user" tool empty
 cd "$work/user"
 rm -f src/*.tests
 stet add "$package" viz/circles
-block stet > src/main.stet
-block text > "$work/expected"
 
-stet prove
-stet run src/main.stet > "$work/printed"
-diff "$work/expected" "$work/printed"
+for example in 1 2; do
+  block stet $example > src/main.stet
+  block text $example > "$work/expected"
+
+  stet prove
+  stet run src/main.stet > "$work/printed"
+  diff "$work/expected" "$work/printed"
+done
