@@ -166,6 +166,7 @@ fn Request.overview_down_to(self, tree: Tree, radius: F64) -> Overview {
   // does, with infinity past the end. Those between needn't be in any pattern.
   var low = 0, high = candidates.size
   while low < high {
+    // `best` is only ever replaced by another overview that serves.
     invariant @is_met_by(tree, best) and best.serves(radius)
     decreases high - low
 

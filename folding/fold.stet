@@ -33,7 +33,6 @@ pub fn fold(tree: Tree, outline: Outline, cut_off: F64, levels: Int?) -> Folding
 
   var pieces = List<Piece>(), stand_ins = List<Size?>()
   for id, node in tree.nodes {
-    invariant are_nested(pieces)
     invariant if id <= outline.start { pieces.is_empty() }
     invariant every earlier in 0..id {
       (stand_ins[earlier] is none) == (outline.depths[earlier] is none)
@@ -123,10 +122,6 @@ pub fn Folding.leaf_counts(self, tree: Tree) -> List<Size> {
   }
 
   for at, piece in reverse @pieces {
-    invariant every i, count in counts {
-      if @pieces[i].kind is not :open { count == leaves_at(tree, @stand_ins, i, tree.nodes.size) }
-    }
-
     if piece.parent is some(parent) { counts[parent] += counts[at] }
   }
 

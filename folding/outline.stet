@@ -70,12 +70,6 @@ fn depths_below(tree: Tree, start: Start) -> List<Size?> {
   var depths = List<Size?>()
   for id, node in tree.nodes {
     invariant every at in 0..id {
-      if depths[at] is not none and at != start.id() {
-        at > start.id() and tree.nodes[at].parent is some(parent) and depths[parent] is not none
-      }
-    }
-
-    invariant every at in 0..id {
       (depths[at] is not none) == (has_weight[at] and is_within(tree, start, at))
     }
 
