@@ -1,20 +1,19 @@
 # Notes
 
 ## Open questions about the spec
-- **Is the start's own total a candidate for the cut-off?** It's taken to be. So a start that has to stay closed usually reports its total as the cut-off, and not infinity. The circles are the same either way.
-- **How does a reader get into a crowd of equal leaves?** A cut-off can't part equal totals. So opening the rest circle of 10,000 equal leaves, at a padding or a radius that they can't all have, gives one closed circle again. Only less padding or a smaller radius shows them. Should such a crowd be split by id?
-- **Which tree is "that tree" for a rest circle?** It's taken to be any tree that begins with the very nodes that the overview was made from. So a rest circle can still be opened after nodes are added, and it keeps its members, but it's refused by a tree that was rebuilt with another name or weight.
+None.
 
 ## Rules that must always hold
 1. No two circles in the same group overlap, or come closer than the padding I asked for.
 2. Every circle stays inside its group's, with the padding to spare, and the whole chart is on my canvas.
 3. A leaf with twice the weight has twice the area, whichever groups the two are in.
 4. In a plain chart, every leaf with a positive weight has exactly one circle.
-5. I'm never offered a label that sticks out of its circle.
+5. I'm never offered a label that sticks out of its circle, whether it's centered or a title.
 6. Zooming to a group puts it in the middle of the canvas, as large as will fit.
 7. In an overview, every positive leaf within the start is counted in exactly one solid circle.
 8. A solid circle with twice the total has twice the area, whatever its kind.
-9. An overview's circles keep rules 1, 2, 5 and 6, as any chart's do.
+9. An overview's circles keep rules 1, 2, 5, 6 and 10, as any chart's do.
+10. A title is centered left to right on its circle, and is never nearer to the circle's top than the inset.
 
 Rules about distances hold to within the tolerance that README.md states.
 
@@ -32,9 +31,13 @@ Rules about distances hold to within the tolerance that README.md states.
 - A circle with less than 1e-10 of its group's radius is given up to that much room, so its gaps are wider by as much.
 - A leaf that's over 1e500 times lighter than the heaviest still has a circle, but its radius may round to zero.
 - A label whose corners just touch the rim fits. A `LabelSize` that's negative or not a number is the caller's bug, and panics.
+- A title goes as high as rules 5 and 10 allow. So a wide one sits lower than its inset, with its top corners on the rim, and a large inset can put one below the circle's center. If no height keeps both rules, there's no title.
+- A bad inset is refused before anything is measured, even if there would be no title.
 - A total is its members' totals added up as floats, in id order. So leaves of 0.1 and 0.2 make a group that isn't small at a cut-off of 0.30000000000000004.
 - An overview's circles are in the order of their ids, and a rest circle comes just after its group. It's placed before any sibling of its own size.
 - A closed start has no gaps, so it fits any padding, and reports the padding that was asked for as its gap.
 - A start with no weight has a `unit_radius` of 0, whatever the padding. A smallest radius gives it an infinite cut-off.
-- Totals below the last level are candidates for the cut-off too. Zero isn't one.
+- The start's own total is a candidate for the cut-off, so a start that has to stay closed usually reports that, and not infinity. Totals below the last level are candidates too. Zero isn't one.
+- A crowd of equal leaves isn't split. Opening its rest circle, at a padding or a radius that they can't all have, gives one closed circle again.
+- A rest circle belongs to any tree that begins with the very nodes that its overview was made from. So it can still be opened after nodes are added, and it keeps its members, but it's refused by a tree that was rebuilt with another name or weight.
 - An opened rest circle is an open or closed group with its group's id, and stands for that group. To open it again, keep the start, since that id would open the whole group.
