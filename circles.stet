@@ -2,7 +2,7 @@
 
 pub module
 
-part overview, zoom_proofs
+part overview, titles, zoom_proofs
 
 import ./checks/spacing {
   are_spaced, is_inside, is_well_spaced, members_are_inside, siblings_are_apart,
@@ -274,7 +274,7 @@ pub data Label { id: Id, x: F64, y: F64, size: LabelSize }
 // Returns the labels that have room in this view, in the order of their ids. `measure` is asked
 // about each node that has a circle, and returns none for one that shouldn't have a label.
 //
-// A group's label lies over its members, so label either the leaves or one level of groups.
+// A group's label lies over its members, so `titles` suits a group whose members have labels.
 pub fn Chart.labels(self, view: View, measure: fn(Id) -> LabelSize?) -> List<Label> {
   claim every label in result { @has_room(view, label) and is_within(label, @canvas) }
   claim every label in result { identical(measure(label.id), label.size) }
