@@ -1,11 +1,12 @@
 // Prints a bubble chart of a year's household spending, as SVG. Give it a group's name, such as
 // "Food", to zoom in on that group.
 
-import circles { Canvas, Chart, Id, LabelSize, Tree, View, root }
+import circles { Canvas, Chart, Id, Label, LabelSize, Tree, View, root }
 import markup
 
 const canvas = Canvas { width: 800.0, height: 800.0 }
 const font_size = 12.0
+const title_inset = 4.0
 
 fn add_group(edit tree: Tree, parent: Id, name: Str, leaves: [(Str, Int)]) -> ignorable Id {
   group = tree.add_group(parent, name)
@@ -80,10 +81,9 @@ fn spending() -> Tree {
   tree
 }
 
-// The font is monospaced, so a name's length gives its width. Only the leaves get labels.
-fn measure(node: circles.Node) -> LabelSize? {
-  if node.kind is :group { return none }
-  LabelSize { width: 0.62 * font_size * F64(node.name.char_count()), height: font_size }
+// The font is monospaced, so a name's length gives its width, even in bold.
+fn measure(name: Str) -> LabelSize {
+  LabelSize { width: 0.62 * font_size * F64(name.char_count()), height: font_size }
 }
 
 const colors: List<Text> = [
@@ -107,6 +107,11 @@ fn colors_by_id(tree: Tree) -> List<Text> {
   by_id
 }
 
+fn draw_name(tree: Tree, label: Label, weight: Str) -> Html {
+  (x, baseline) = (label.x.round_to(2), (label.y + 0.35 * font_size).round_to(2))
+  "<text x='{x}' y='{baseline}' font-weight='{weight}'>{tree.nodes[label.id].name}</text>\n"
+}
+
 fn draw(tree: Tree, chart: Chart, view: View) -> Html {
   fills = colors_by_id(tree)
   var shapes = List<Html>()
@@ -121,10 +126,16 @@ fn draw(tree: Tree, chart: Chart, view: View) -> Html {
     )
   }
 
-  for label in chart.labels(view, id => measure(tree.nodes[id])) {
-    (x, baseline) = (label.x.round_to(2), (label.y + 0.35 * font_size).round_to(2))
-    shapes.push("<text x='{x}' y='{baseline}'>{tree.nodes[label.id].name}</text>\n")
-  }
+  labels = chart.labels(view, id => {
+    if tree.nodes[id].kind is :leaf(_) { measure(tree.nodes[id].name) } else { none }
+  })
+
+  titles = chart.titles(view, title_inset, id => {
+    if tree.nodes[id].kind is :group { measure(tree.nodes[id].name) } else { none }
+  })
+
+  for label in labels { shapes.push(draw_name(tree, label, "normal")) }
+  for title in titles { shapes.push(draw_name(tree, title, "bold")) }
 
   """
     <svg xmlns="http://www.w3.org/2000/svg" width="{canvas.width}" height="{canvas.height}"
