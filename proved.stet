@@ -7,6 +7,15 @@ pub fn labels_of_any_sizes(chart: Chart, view: View, sizes: [LabelSize?]) -> Lis
   chart.labels(view, id => sizes[id])
 }
 
+pub fn titles_of_any_sizes(
+  chart: Chart,
+  view: View,
+  inset: F64,
+  sizes: [LabelSize?],
+) -> List<Label> {
+  chart.titles(view, inset, id => sizes[id])
+}
+
 // No point of an offered label's box is outside its circle, beyond rounding. The point is given by
 // its offset from the label's center.
 pub proof fn label_stays_inside(chart: Chart, view: View, label: Label, dx: F64, dy: F64) {

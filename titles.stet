@@ -18,6 +18,32 @@ TitleError is Shown {
 // A title may lie over its group's members, and over other labels.
 pub fn Chart.titles(self, view: View, inset: F64, measure: fn(Id) -> LabelSize?) -> List<Label>
     fails TitleError {
+  claim fails == (not inset.is_finite() or inset < 0.0)
+
+  // They're just the ones that `title` gives, so all that's claimed of it holds for them.
+  claim if succeeds {
+    every title in result {
+      identical(measure(title.id), title.size)
+        and identical(@title(title.id, view, title.size, inset), title)
+    }
+  }
+
+  claim if succeeds {
+    every id in 0..@circles.size {
+      if @circles[id] is not none
+          and measure(id) is some(size)
+          and @title(id, view, size, inset) is not none {
+        any title in result { title.id == id }
+      }
+    }
+  }
+
+  claim if succeeds {
+    every j in 0..result.size {
+      every i in 0..j { result[i].id < result[j].id }
+    }
+  }
+
   check_inset(inset)
 
   var titles = List<Label>()
@@ -38,6 +64,14 @@ pub fn Chart.titles(self, view: View, inset: F64, measure: fn(Id) -> LabelSize?)
 // would cut the box there.
 pub fn Chart.title(self, id: Id, view: View, size: LabelSize, inset: F64) -> Label?
     fails TitleError {
+  claim fails == (not inset.is_finite() or inset < 0.0)
+  claim if succeeds and result is some(title) {
+    title.id == id
+      and identical(title.size, size)
+      and @keeps_inset(view, title, inset)
+      and is_within(title, @canvas)
+  }
+
   check_inset(inset)
   @place_title(id, view, size, inset)
 }
@@ -64,4 +98,13 @@ fn LabelSize.travel_in(self, radius: F64) -> F64? {
 
   // For a box that only just fits, the difference can round to below zero.
   max(half_chord - @height / 2.0, 0.0)
+}
+
+// The title is centered left to right on its node's circle, and at least the inset below its top.
+pub spec fn Chart.keeps_inset(self, view: View, title: Label, inset: F64) -> Bool {
+  title.id < @circles.size and @circles[title.id] is some(circle) and {
+    shown = view.apply(circle)
+    top = shown.y - shown.radius
+    title.x == shown.x and title.y >= top + inset + title.size.height / 2.0
+  }
 }
