@@ -1,6 +1,6 @@
 // This file is only here for its proofs, and the package's users can't import it.
 
-import ./circles { Chart, Circle, Label, LabelSize, Node, Overview, View, is_to_scale }
+import ./circles { Chart, Circle, Id, Label, LabelSize, Node, Overview, View, is_to_scale }
 
 // A function that takes a closure is only proved if something calls it.
 pub fn labels_of_any_sizes(chart: Chart, view: View, sizes: [LabelSize?]) -> List<Label> {
@@ -34,6 +34,79 @@ proof fn within_half_diagonal(width: F64, height: F64, dx: F64, dy: F64) {
   require dx.abs() <= width / 2.0, dy.abs() <= height / 2.0
   claim (dx * dx + dy * dy).sqrt()
     <= (width * width + height * height).sqrt() * (0.5 + 1e-14) + 1e-20
+}
+
+// No corner of a title is outside its circle, beyond rounding.
+pub proof fn title_stays_inside(chart: Chart, id: Id, view: View, size: LabelSize, inset: F64) {
+  require id < chart.circles.size, inset.is_finite(), inset >= 0.0
+  require size.width <= 1e28, size.height <= 1e28
+  claim if chart.title(id, view, size, inset) is some(title) and chart.circles[id] is some(circle) {
+    shown = view.apply(circle)
+    limit = shown.radius + rounding_in(shown)
+    if is_in_range(shown) {
+      corner_distance_squared(shown, size, title.y) <= limit * limit
+    }
+  }
+
+  if chart.title(id, view, size, inset) is some(title)
+      and chart.circles[id] is some(circle)
+      and is_in_range(view.apply(circle))
+      and size.travel_in(view.apply(circle).radius) is some(travel) {
+    prove title.y <= view.apply(circle).y + travel
+    travel_ends_at_rim(size, view.apply(circle).radius, travel)
+    within_travel_is_inside(view.apply(circle), size, travel, title.y)
+  }
+}
+
+// For a box that's centered left to right on the circle, with its center at height y.
+spec fn corner_distance_squared(circle: Circle, size: LabelSize, y: F64) -> F64 {
+  square(size.width / 2.0) + square((y - circle.y).abs() + size.height / 2.0)
+}
+
+spec fn square(x: F64) -> F64 { x * x }
+
+spec fn rounding_in(circle: Circle) -> F64 { 1e-13 * (circle.radius + circle.y.abs()) }
+
+spec fn is_in_range(circle: Circle) -> Bool {
+  1e-15 <= circle.radius <= 1e28 and circle.y.abs() <= 1e28
+}
+
+spec fn reaches_rim(size: LabelSize, radius: F64, travel: F64) -> Bool {
+  corner = square(size.width / 2.0) + square(travel + size.height / 2.0)
+  0.0 <= travel <= 2.0 * radius
+    and size.height <= 3.0 * radius
+    and (corner - square(radius)).abs() <= 1e-14 * square(radius)
+}
+
+proof fn travel_ends_at_rim(size: LabelSize, radius: F64, travel: F64) {
+  require size.width <= 1e28, size.height <= 1e28, 1e-15 <= radius <= 1e28
+  require identical(size.travel_in(radius), travel), not travel.is_nan()
+  claim reaches_rim(size, radius, travel)
+
+  prove (radius - size.width / 2.0) * (radius + size.width / 2.0) >= 0.0
+}
+
+proof fn within_travel_is_inside(circle: Circle, size: LabelSize, travel: F64, y: F64) {
+  require size.width <= 1e28, is_in_range(circle), reaches_rim(size, circle.radius, travel)
+  require circle.y - travel <= y <= circle.y + travel
+  claim corner_distance_squared(circle, size, y) <= square(circle.radius + rounding_in(circle))
+
+  spec reach = (y - circle.y).abs() + size.height / 2.0
+  prove reach <= travel + size.height / 2.0 + 0.1 * rounding_in(circle)
+  grows_slowly(
+    size.width / 2.0,
+    travel + size.height / 2.0,
+    reach,
+    circle.radius,
+    rounding_in(circle),
+  )
+}
+
+proof fn grows_slowly(dx: F64, dy: F64, new_dy: F64, radius: F64, error: F64) {
+  require 1e-15 <= radius <= 1e28, 0.9e-13 * radius <= error <= 1e28
+  require 0.0 <= dx <= 1e28, 0.0 <= dy <= 4.0 * radius, 0.0 <= new_dy <= dy + 0.1 * error
+  require square(dx) + square(dy) - square(radius) <= 1e-14 * square(radius)
+  claim square(dx) + square(new_dy) <= square(radius + error)
 }
 
 // The rule that `pack` claims for a radius makes a leaf's area its weight times a factor that the

@@ -90,7 +90,7 @@ fn Chart.place_title(self, id: Id, view: View, size: LabelSize, inset: F64) -> L
 
 // Returns how far a centered box can move up or down before its corners cross the rim, or none if
 // they already do.
-fn LabelSize.travel_in(self, radius: F64) -> F64? {
+internal fn LabelSize.travel_in(self, radius: F64) -> F64? {
   if not @fits_in(radius) { return none }
 
   // Subtracting the squares instead would lose half the digits of a box as wide as the circle.
