@@ -1,5 +1,5 @@
 # circles
-Packs a weighted hierarchy as nested circles, for a bubble chart. You give it a tree, a canvas and the padding that you want. It gives you each circle's center and radius, the labels that have room, and the transform that zooms to any group. It can also fold a large tree into an overview that a reader can open. It draws nothing itself, and uses no ports.
+Packs a weighted hierarchy as nested circles, for a bubble chart. You give it a tree, a canvas and the padding that you want. It gives you each circle's center and radius, the labels and titles that have room, and the transform that zooms to any group. It can also fold a large tree into an overview that a reader can open. It draws nothing itself, and uses no ports.
 
 Add it to a program with `stet add PATH_TO_THIS_FOLDER viz/circles`, and then:
 
@@ -29,6 +29,17 @@ fn main() {
   for label in labels {
     Console.print("zoomed in, {tree.nodes[label.id].name} goes at {label.x.round()}, {label.y.round()}")
   }
+
+  // A group's name goes at the top of its circle, here at least 10 below the rim.
+  titles = chart.titles(view, 10.0, id => {
+    node = tree.nodes[id]
+    if node.kind is not :group { return none }
+    LabelSize { width: 8.0 * F64(node.name.char_count()), height: 14.0 }
+  })
+
+  for title in titles {
+    Console.print("the title {tree.nodes[title.id].name} goes at {title.x.round()}, {title.y.round()}")
+  }
 }
 ```
 ```text
@@ -39,9 +50,10 @@ figs: 368, 300, radius 64
 bread: 568, 300, radius 128
 zoomed in, apples goes at 281, 300
 zoomed in, figs goes at 577, 300
+the title fruit goes at 400, 17
 ```
 
-demo/main.stet draws a larger chart as SVG. Build it with `stet build demo/main.stet -o tmp/demo`, and run `tmp/demo > chart.svg`, or `tmp/demo Food > food.svg` to zoom in.
+demo/main.stet draws a larger chart as SVG, with labels on its leaves and titles on its groups. Build it with `stet build demo/main.stet -o tmp/demo`, and run `tmp/demo > chart.svg`, or `tmp/demo Food > food.svg` to zoom in.
 
 ## Calls
 | Call | What it does |
@@ -53,7 +65,10 @@ demo/main.stet draws a larger chart as SVG. Build it with `stet build demo/main.
 | `chart.padding`, `chart.unit_radius` | Are the actual gap, and the radius of a leaf of weight 1. |
 | `chart.zoom_to(id)` | Returns the `View` in which that circle fills the canvas. `View {}` is the whole chart. |
 | `view.apply(circle)` | Returns where a circle appears. The view's `scale`, `shift_x` and `shift_y` are also an SVG or canvas transform. |
-| `chart.labels(view, measure)`, `chart.label(id, view, size)` | Return the labels whose boxes, centered in their circles, fit inside them and on the canvas. A group's label lies over its members, so label either the leaves or one level of groups. |
+| `chart.labels(view, measure)`, `chart.label(id, view, size)` | Return the labels whose boxes, centered in their circles, fit inside them and on the canvas. A group's label lies over its members, so give it a title if they have labels. |
+| `chart.titles(view, inset, measure)`, `chart.title(id, view, size, inset)` | Return labels at the tops of their circles. They fail with `:bad_inset` if the inset is negative or not finite. |
+
+A title is centered left to right, and goes as high as it can while it's inside its circle and at least `inset` below the top. **So a wide title sits lower than its inset,** where the circle is wide enough for it. There's none if it has no such place, or if an edge of the canvas would cut it there. Like the box, the inset is in the canvas's units and doesn't grow with a zoom. A title's `x` and `y` are the center of its box, and it may lie over members and other labels.
 
 ## Overviews
 A large tree may have no room for padding, and most of its leaves are too small to see. An overview folds those away, and you open a group or a rest circle by making another overview that starts there.
@@ -125,7 +140,7 @@ All but `:open` are *solid*, and as large as a leaf of their total would be.
 | `overview.bubbles` | Has the circles, with groups before their members. Each has its `kind`, its `circle`, its node's `id` (a rest circle has its group's), its `total`, its count of positive `leaves`, and its `parent`'s position in this list. It's empty if the start has no weight. |
 | `overview.stand_in(id)` | Returns the position in `bubbles` of a node's own circle, or of the solid one that hides it. It's none if the node is ignored or outside the start. |
 | `overview.cut_off`, `overview.chart.padding`, `overview.chart.unit_radius` | Are the cut-off, the actual gap, and the radius of a leaf of weight 1. |
-| `overview.chart.zoom_to(at)`, `overview.chart.labels(view, measure)` | Zoom and label as for any chart. **This chart's ids are positions in `bubbles`,** and not your tree's ids, so a label's node is `overview.bubbles[label.id].id`. |
+| `overview.chart.zoom_to(at)`, `overview.chart.labels(view, measure)`, `overview.chart.titles(view, inset, measure)` | Zoom, label and title as for any chart. **This chart's ids are positions in `bubbles`,** and not your tree's ids, so a label's node is `overview.bubbles[label.id].id`. |
 
 It refuses a bad canvas or padding as `pack` does. It also refuses a start that isn't a group or a rest circle of this tree, negative levels, a cut-off or a radius that's negative or not a number, an infinite radius, and a start whose total overflows.
 
@@ -170,7 +185,7 @@ Of `pack_overview`:
 - Every positive leaf within the start has a solid circle that stands for it, and no other leaf has one. That's its own, or a closed group or a rest circle that it lies in. A solid circle's count of leaves is just the number that it stands for, so each is counted once.
 - Below the start, every solid circle's radius is `unit_radius` times the square root of its `total`. So its area is proportional to that, within the same limits as a leaf's. A closed start's `unit_radius` is its radius divided by the square root of its total. That the totals are right is only tested.
 - The start fills the canvas, every other circle comes after its open group, and the gap is at least what you asked for. The circles keep that gap from their siblings and their group's rim, which rests on the check above.
-- `overview.chart` has just the bubbles' circles, so what's proved of views and labels holds for them.
+- `overview.chart` has just the bubbles' circles, so what's proved of views, labels and titles holds for them.
 - A cut-off that you give is the one reported. At one that it chooses, a leaf of that weight has at least your radius, or the cut-off is infinite. It never says `:too_crowded` of a smallest radius.
 - It refuses a bad canvas, padding, cut-off, radius or number of levels, and never blames one that's good. It always ends.
 
@@ -178,9 +193,15 @@ Of views:
 - `zoom_to` has a view of each node that has a circle, and of no other. The view centers that circle, to within 2e-15 of the canvas's longer side, magnified by the zoom. That's 0.2% of it at `max_zoom`. The circle spans the canvas's shorter side to 1 part in 1e12, or else it's smaller and the scale is 1e12.
 - `view.apply` is the transform that the view's fields describe, and `View {}` changes nothing. For scales from 1 to 1e12, and centers and unscaled shifts up to 1e30, it magnifies the offset between two centers as it does their radii, beyond rounding.
 
-Of labels:
+Of centered labels:
 - An offered label is centered in its circle as the view shows it, and its diagonal is no longer than that circle's diameter. So no point of its box is outside by more than 1e-13 of the radius plus 1e-19 of a unit, for boxes up to 1e29 and circles up to 1e50. No edge of the canvas cuts it.
 - Every label that fits in that way is offered, once, in the order of the ids, and at the size that `measure` gave. For `labels`, this is proved of a `measure` that looks sizes up in any list, so it says nothing about one that has effects.
+
+Of titles:
+- An offered title is centered left to right on its circle as the view shows it, and is at least the inset below that circle's top, beyond rounding. No edge of the canvas cuts it.
+- No corner of it is outside its circle, and it's either at its inset or has its top corners on the rim. Both are to within 1e-13 of the sum of that circle's radius and the magnitude of its `y`, as the view shows them. That's for a radius from 1e-15 to 1e28, and a box and a `y` up to 1e28.
+- `titles` has just the titles that `title` gives at the sizes from `measure`, once each and in the order of the ids. As for `labels`, that says nothing about a `measure` that has effects. That `title` offers one wherever there's room is only tested.
+- An inset is refused just when it's negative or not finite.
 
 It's also proved that a tree accepts exactly the nodes described above, and is unchanged by a refusal.
 
@@ -189,6 +210,8 @@ It's also proved that a tree accepts exactly the nodes described above, and is u
 - That the packing is tight and the padding is even: each circle is just the padding from a neighbor, and `chart.padding` is close to what you asked for.
 - That the check is quick, whatever the order of a group's members.
 - That equal siblings are placed in the order they were added, and that with no padding a group's only member has the group's circle.
+- That a title is offered wherever it has room. Generated charts' titles are compared with a search for the highest place.
+- That no name in the demo runs into another, whatever it zooms to.
 - That `measure` is asked once about each node that has a circle, and about no other.
 - Which of an overview's groups are closed, which members share a rest circle, each circle's total, an open group's count of leaves, and which circle stands for a group. Generated overviews are compared with a plain model of those rules.
 - That a chosen cut-off is a candidate, that the lowest or next lower one wouldn't have served, and that giving it yourself gives the same overview.
