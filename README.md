@@ -169,51 +169,68 @@ The packing itself isn't proved to be right. `pack` checks its finished chart, a
 
 It's also checked that `chart.padding` is finite, and that `unit_radius` is positive and finite if there's a positive leaf.
 
-The search for the leaves' size panics sooner than give up, which no known input makes it do. It's proved to return only when the gap is within about 0.1% of your padding, or when leaves at most 0.1% larger would leave too little. Much larger ones may still fit. A padding under 1e-50 of the root's radius counts as that much.
+`pack` searches for the size of leaves that gives your padding. It's proved to return a chart only when the gap is within about 0.1% of your padding, or when leaves at most 0.1% larger would leave too little. Much larger ones may still fit. If it finds neither it panics, which no known input makes it do. A padding under 1e-50 of the root's radius counts as that much.
 
 An overview with an open start is laid out by `pack`, so it gets the same checks. It's also checked that every bubble got a circle, and that an infinite cut-off wasn't too crowded.
 
 ### Proved
+The proofs assume that Stet's library works as it says. A rule marked † holds to within rounding, as the table at the end says.
+
+A tree accepts exactly the nodes described above, and is unchanged by a refusal.
+
 Of `pack`:
 - Every positive leaf has exactly one circle, and a leaf of weight zero has none. A group has a circle just when one of its members does.
-- Every leaf's radius is `unit_radius` times the square root of its weight. So its area is proportional to its weight, to 1 part in 1e14, for weights from 1e-25 to 1e25 and a `unit_radius` from 1e-15 to 1e15.
+- Every leaf's radius is `unit_radius` times the square root of its weight, so its area is proportional to its weight.†
 - The root's circle is centered and fills the canvas's shorter side, and `chart.padding` is at least what you asked for.
-- It refuses a bad canvas or a bad padding just when the table above says. It only says `:too_crowded` of a tree that has a positive leaf and some padding, and then names less than you asked for.
-- It always ends, and placing a circle can't run out of links or step off the chain. It can only panic at the checks above, on a position that's too far out for the grid or not a number, or by running out of stack or memory. This assumes that Stet's library works as it says.
+- It refuses every bad canvas or padding, and never calls a good one bad.
+- It only says `:too_crowded` if there's a positive leaf and some padding, and then names less than you asked for. That it accepts a padding that has room is only tested.
+- It always ends. It can only panic at the checks above, on a position that's far out of range or not a number, or by running out of stack or memory.
 
 Of `pack_overview`:
-- Every positive leaf within the start has a solid circle that stands for it, and no other leaf has one. That's its own, or a closed group or a rest circle that it lies in. A solid circle's count of leaves is just the number that it stands for, so each is counted once.
-- Below the start, every solid circle's radius is `unit_radius` times the square root of its `total`. So its area is proportional to that, within the same limits as a leaf's. A closed start's `unit_radius` is its radius divided by the square root of its total. That the totals are right is only tested.
-- The start fills the canvas, every other circle comes after its open group, and the gap is at least what you asked for. The circles keep that gap from their siblings and their group's rim, which rests on the check above.
+- Every positive leaf within the start is counted in exactly one solid circle, and no other leaf is counted. That's its own circle, or a closed group or a rest circle that it lies in.
+- A solid circle's radius is `unit_radius` times the square root of its `total`, so its area is proportional to that.† That the totals are right is only tested.
+- The first circle fills the canvas. Every other comes after its `parent`, which is open, and lies inside it. That the `parent` is the node's own group in your tree is only tested.
+- The gap is at least what you asked for. Circles keep it from their parent's rim and from others with that parent, which rests on the check above.
 - `overview.chart` has just the bubbles' circles, so what's proved of views, labels and titles holds for them.
-- A cut-off that you give is the one reported. At one that it chooses, a leaf of that weight has at least your radius, or the cut-off is infinite. It never says `:too_crowded` of a smallest radius.
-- It refuses a bad canvas, padding, cut-off, radius or number of levels, and never blames one that's good. It always ends.
+- A cut-off that you give is the one reported. At one that it chooses, a leaf of that weight has at least your radius, or the cut-off is infinite. That it folds no more than the rules say is only tested.
+- It never says `:too_crowded` of a smallest radius.
+- It refuses every bad canvas, padding, cut-off, radius or number of levels, and never calls a good one bad. It always ends.
 
 Of views:
-- `zoom_to` has a view of each node that has a circle, and of no other. The view centers that circle, to within 2e-15 of the canvas's longer side, magnified by the zoom. That's 0.2% of it at `max_zoom`. The circle spans the canvas's shorter side to 1 part in 1e12, or else it's smaller and the scale is 1e12.
-- `view.apply` is the transform that the view's fields describe, and `View {}` changes nothing. For scales from 1 to 1e12, and centers and unscaled shifts up to 1e30, it magnifies the offset between two centers as it does their radii, beyond rounding.
+- `zoom_to` has a view of each node that has a circle, and of no other. The view centers that circle and makes it span the canvas's shorter side, or stops at `max_zoom` if that isn't enough.†
+- `view.apply` is the transform that the view's fields describe, and `View {}` changes nothing.
+- A view magnifies the distances between centers as much as it does the radii.†
 
 Of centered labels:
-- An offered label is centered in its circle as the view shows it, and its diagonal is no longer than that circle's diameter. So no point of its box is outside by more than 1e-13 of the radius plus 1e-19 of a unit, for boxes up to 1e29 and circles up to 1e50. No edge of the canvas cuts it.
-- Every label that fits in that way is offered, once, in the order of the ids, and at the size that `measure` gave. For `labels`, this is proved of a `measure` that looks sizes up in any list, so it says nothing about one that has effects.
+- An offered label is centered in its circle as the view shows it, and its whole box is inside that circle.† No edge of the canvas cuts it.
+- Every label that fits in that way is offered.
 
 Of titles:
-- An offered title is centered left to right on its circle as the view shows it, and is at least the inset below that circle's top, beyond rounding. No edge of the canvas cuts it.
-- No corner of it is outside its circle, and it's either at its inset or has its top corners on the rim. Both are to within 1e-13 of the sum of that circle's radius and the magnitude of its `y`, as the view shows them. That's for a radius from 1e-15 to 1e28, and a box and a `y` up to 1e28.
-- `titles` has just the titles that `title` gives at the sizes from `measure`, once each and in the order of the ids. As for `labels`, that says nothing about a `measure` that has effects. That `title` offers one wherever there's room is only tested.
+- An offered title is centered left to right on its circle as the view shows it, and is at least the inset below that circle's top.† No edge of the canvas cuts it.
+- It's inside its circle, and can't go any higher: it's at its inset, or has its top corners on the rim.† That one is offered wherever there's room is only tested.
 - An inset is refused just when it's negative or not finite.
 
-It's also proved that a tree accepts exactly the nodes described above, and is unchanged by a refusal.
+`labels` and `titles` list just what's offered at the sizes from `measure`, once each and in the order of the ids. That's proved of a `measure` that looks sizes up in any list, so it says nothing about one that has effects.
+
+| Rule | Holds to within | Proved for |
+|-|-|-|
+| Area follows weight, or total | 1 part in 1e14 | Weights or totals from 1e-25 to 1e25, and a `unit_radius` from 1e-15 to 1e15. A closed start is left out: its `unit_radius` is its radius divided by the square root of its total. |
+| A zoom centers its circle | 2e-15 of the canvas's longer side, times the zoom. That's 0.2% of it at `max_zoom`. | Any circle |
+| A zoomed circle spans the canvas | 1 part in 1e12 | Any circle |
+| A view keeps proportions | 1e-14 of the largest center or unscaled shift, times the scale | Scales from 1 to 1e12, and centers and unscaled shifts up to 1e30 |
+| A label is inside its circle | 1e-13 of the radius, plus 1e-19 of a unit | Boxes up to 1e29, and a radius up to 1e50 |
+| A title keeps its inset | The rounding in adding the inset and half the box to the circle's top | Any title |
+| A title is inside its circle, and as high as it can be | 1e-13 of the radius plus 1e-13 of the circle's distance from `y` = 0, as the view shows them | A radius from 1e-15 to 1e28, and a box and a `y` up to 1e28 |
 
 ### Only tested
-- That a valid tree passes the check, and that padding is only refused when it's more than the most that the refusal names.
+- That a valid tree passes the check, and that `pack` accepts any padding up to the most that a refusal names.
 - That the packing is tight and the padding is even: each circle is just the padding from a neighbor, and `chart.padding` is close to what you asked for.
 - That the check is quick, whatever the order of a group's members.
 - That equal siblings are placed in the order they were added, and that with no padding a group's only member has the group's circle.
 - That a title is offered wherever it has room. Generated charts' titles are compared with a search for the highest place.
 - That no name in the demo runs into another, whatever it zooms to.
 - That `measure` is asked once about each node that has a circle, and about no other.
-- Which of an overview's groups are closed, which members share a rest circle, each circle's total, an open group's count of leaves, and which circle stands for a group. Generated overviews are compared with a plain model of those rules.
+- Which of an overview's groups are closed, which members share a rest circle, which group each circle is drawn in, each circle's total, an open group's count of leaves, and which circle stands for a group. Generated overviews are compared with a plain model of those rules.
 - That a chosen cut-off is a candidate, that the lowest or next lower one wouldn't have served, and that giving it yourself gives the same overview.
 - That just the bad starts and the totals that overflow are refused, and that `pack_overview` doesn't panic. A rest circle's tree is recognized by a 64-bit hash.
 - What the packing does when a link on the chain has no room, or none has. No known tree gets there, so the tests block the links by hand.
