@@ -70,6 +70,9 @@ Overview is Equal
 // a node that has no weight or is outside the start.
 pub fn Overview.stand_in(self, id: Id) -> Size? { try @stand_ins.get(id) }
 
+// The start has weight, and nothing is drawn inside it.
+fn Overview.is_closed(self) -> Bool { @bubbles.first() is some(start) and start.kind.is_solid() }
+
 pub type OverviewError =
   | bad_start
   | bad_levels(Int)
@@ -108,6 +111,11 @@ pub fn pack_overview(
   // A cut-off that's given is kept, and one that's chosen serves.
   claim if succeeds and detail is :cut_off(weight) { identical(result.cut_off, weight) }
   claim if succeeds and detail is :smallest_radius(radius) { result.serves(radius) }
+
+  // With a smallest radius and a level to spare, only the padding can keep the start closed.
+  claim if succeeds and detail is :smallest_radius(_) and levels != 0 and result.is_closed() {
+    padding > 0.0
+  }
 
   // Each refusal has its cause, and only padding at a given cut-off can be too crowded.
   spec is_good_canvas = 1e-30 <= canvas.width <= 1e30 and 1e-30 <= canvas.height <= 1e30
