@@ -14,6 +14,8 @@ None.
 8. A solid circle with twice the total has twice the area, whatever its kind.
 9. An overview's circles keep rules 1, 2, 5, 6 and 10, as any chart's do.
 10. A title is centered left to right on its circle, and is never nearer to the circle's top than the inset.
+11. With a smallest radius and a level to spare, a start that has weight is open, unless the padding doesn't fit its split. So a reader who keeps opening circles reaches every positive leaf, exactly once.
+12. A split overview keeps rules 7, 8 and 9, as any overview does.
 
 Rules about distances hold to within the tolerance that README.md states.
 
@@ -34,10 +36,11 @@ Rules about distances hold to within the tolerance that README.md states.
 - A title goes as high as rules 5 and 10 allow. So a wide one sits lower than its inset, with its top corners on the rim, and a large inset can put one below the circle's center. If no height keeps both rules, there's no title.
 - A bad inset is refused before anything is measured, even if there would be no title.
 - A total is its members' totals added up as floats, in id order. So leaves of 0.1 and 0.2 make a group that isn't small at a cut-off of 0.30000000000000004.
-- An overview's circles are in the order of their ids, and a rest circle comes just after its group. It's placed before any sibling of its own size.
+- Unless it's split, an overview's circles are in the order of their ids, and a rest circle comes just after its group. A rest circle is placed before any leaf or group of its own size.
 - A closed start has no gaps, so it fits any padding, and reports the padding that was asked for as its gap.
 - A start with no weight has a `unit_radius` of 0, whatever the padding. A smallest radius gives it an infinite cut-off.
 - The start's own total is a candidate for the cut-off, so a start that has to stay closed usually reports that, and not infinity. Totals below the last level are candidates too. Zero isn't one.
-- A crowd of equal leaves isn't split. Opening its rest circle, at a padding or a radius that they can't all have, gives one closed circle again.
+- A start is split whenever the chosen cut-off closes it, even if a lower one that the search passed over would have served. Only the start is ever split.
+- The padding fits a split just when `pack` accepts it for leaves of the runs' totals. No split into fewer runs is tried.
 - A rest circle belongs to any tree that begins with the very nodes that its overview was made from. So it can still be opened after nodes are added, and it keeps its members, but it's refused by a tree that was rebuilt with another name or weight.
 - An opened rest circle is an open or closed group with its group's id, and stands for that group. To open it again, keep the start, since that id would open the whole group.

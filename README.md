@@ -124,9 +124,9 @@ A node's *total* is the weight of all the leaves at or below it, and a node whos
 
 | Kind | What it is |
 |-|-|
-| `:closed` | A group whose members are all small, or that lies `levels` below the start. Nothing is drawn inside it. |
-| `:open` | Any other group. |
-| `:rest(rest)` | The small members of an open group, if there are two or more. `rest.members` has their ids, in order. |
+| `:closed` | A group whose members are all small, or that lies `levels` below the start, or that's a run by itself in a split. Nothing is drawn inside it. |
+| `:open` | Any other group, or a start that's split. |
+| `:rest(rest)` | The small members of an open group, if there are two or more, or a run of a split start's members. `rest.members` has their ids, in order. |
 | `:leaf` | A leaf that has its own circle. |
 
 All but `:open` are *solid*, and as large as a leaf of their total would be.
@@ -134,7 +134,7 @@ All but `:open` are *solid*, and as large as a leaf of their total would be.
 | Call | What it does |
 |-|-|
 | `pack_overview(tree, canvas, padding, :cut_off(weight))` | Returns an `Overview` at that cut-off, which may be infinite. It fails with `:too_crowded` if the padding doesn't fit. |
-| `pack_overview(tree, canvas, padding, :smallest_radius(radius))` | Chooses the cut-off, and is never too crowded. |
+| `pack_overview(tree, canvas, padding, :smallest_radius(radius))` | Chooses the cut-off, or splits the start, and is never too crowded. |
 | `start: :group(id)`, `start: :rest(rest)` | Shows only that group, or that rest circle from an earlier overview of this tree. Its circle fills the canvas. The default is the root. |
 | `levels: n` | Closes the groups that lie n levels below the start. By default there's no limit. |
 | `overview.bubbles` | Has the circles, with groups before their members. Each has its `kind`, its `circle`, its node's `id` (a rest circle has its group's), its `total`, its count of positive `leaves`, and its `parent`'s position in this list. It's empty if the start has no weight. |
@@ -144,9 +144,15 @@ All but `:open` are *solid*, and as large as a leaf of their total would be.
 
 It refuses a bad canvas or padding as `pack` does. It also refuses a start that isn't a group or a rest circle of this tree, negative levels, a cut-off or a radius that's negative or not a number, an infinite radius, and a start whose total overflows.
 
-A cut-off *serves* if the padding fits and a leaf of that weight would have at least the smallest radius, and infinity always serves. Of infinity and the totals within the start, the package takes the lowest if it serves, and otherwise one that serves where the next lower doesn't. Giving that cut-off yourself gives the same overview.
+A cut-off *serves* if the padding fits and a leaf of that weight would have at least the smallest radius, and infinity always serves. Of infinity and the totals within the start, the package takes the lowest if it serves, and otherwise one that serves where the next lower doesn't. Giving that cut-off yourself gives the same overview, unless the start was split.
 - **Some circles can still be smaller than the radius,** such as a lone small member, or the rest circle above.
-- **Equal members fold together.** If there isn't room for them all, their group stays closed even as the start, like the mail above at a radius of 5.
+- **Equal members fold together,** if there isn't room for them all.
+
+If the chosen cut-off would leave the start closed, and `levels` isn't 0, the start is *split* instead. So a reader who keeps opening circles reaches every positive leaf, exactly once. At a radius of 5, the mail above opens as ten rest circles of 1,000 leaves, and each of those opens to show its leaves.
+- The start is open. Its members that have weight are cut, in id order, into ten runs whose lengths differ by one at most, the longer first. With fewer than ten members, each is a run.
+- A run of one is that member's own circle, closed if it's a group. A longer run is a rest circle. The circles follow the start in the runs' order, and may be smaller than your radius.
+- The cut-off is reported as infinite. **A cut-off that you give never splits anything,** so an infinite one gives a closed start.
+- If the padding doesn't fit those circles, the start stays closed, at the chosen cut-off. That takes a padding of over a tenth of the canvas's shorter side.
 
 On a canvas of 900 by 900, a million leaves at a radius of 3 took 0.2 to 3 seconds with a padding of 2. With no padding, trees that also had a million groups took up to 17.
 

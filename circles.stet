@@ -7,8 +7,9 @@ part overview, titles, zoom_proofs
 import ./checks/spacing {
   are_spaced, is_inside, is_well_spaced, members_are_inside, siblings_are_apart,
 }
-import ./folding/fold as folds { Piece, are_nested, fold }
+import ./folding/fold as folds { Folding, Piece, are_nested, fold }
 import ./folding/outline as outlines { Outline }
+import ./folding/split { split }
 import ./packing/geometry
 import ./packing/grid
 import ./packing/nesting { Arrangement }

@@ -8,7 +8,8 @@ pub type Start = outlines.Start
 
 // How much to fold away. A member is small if its total is less than the cut-off. With a smallest
 // radius, the package chooses a cut-off at which the padding fits, and a leaf of that weight would
-// have at least that radius.
+// have at least that radius. If that would leave the start closed, it's split into at most ten
+// circles instead, unless there are no levels to spare or the padding doesn't fit.
 pub type Detail = cut_off(F64) | smallest_radius(F64)
 
 // One of an overview's circles, and what it stands for.
@@ -25,6 +26,7 @@ pub data Bubble {
 }
 
 pub type Overview {
+  // It's infinite if the start was split.
   pub readonly cut_off: F64,
   // The start comes first, and each group before its members.
   pub readonly bubbles: List<Bubble>,
@@ -150,7 +152,14 @@ pub fn pack_overview(
   request = Request { outline, canvas, padding, levels }
   match detail {
     :cut_off(weight) => request.overview_at(tree, weight)
-    :smallest_radius(radius) => request.overview_down_to(tree, radius)
+    :smallest_radius(radius) => {
+      chosen = request.overview_down_to(tree, radius)
+      if chosen.is_closed() and levels != 0 {
+        request.split_overview(tree) else chosen
+      } else {
+        chosen
+      }
+    }
   }
 }
 
@@ -199,7 +208,19 @@ fn Request.overview_that_serves(self, tree: Tree, cut_off: F64, radius: F64) -> 
   if overview.chart.unit_radius * cut_off.sqrt() >= radius { overview } else { none }
 }
 
+// Returns none if the padding doesn't fit.
+fn Request.split_overview(self, tree: Tree) -> Overview? {
+  @lay_out(tree, split(tree, @outline), F64.infinity()) catch _ { return none }
+}
+
 fn Request.overview_at(self, tree: Tree, cut_off: F64) -> Overview fails PackError {
+  proved require @outline.suits(tree)
+
+  @lay_out(tree, fold(tree, @outline, cut_off, @levels), cut_off)
+}
+
+fn Request.lay_out(self, tree: Tree, take folding: Folding, cut_off: F64) -> Overview
+    fails PackError {
   proved require @outline.suits(tree)
   claim if succeeds {
     @is_met_by(tree, result) and identical(result.cut_off, cut_off)
@@ -209,7 +230,6 @@ fn Request.overview_at(self, tree: Tree, cut_off: F64) -> Overview fails PackErr
     fails :too_crowded(most) and most < @padding and @padding > 0.0
   }
 
-  folding = fold(tree, @outline, cut_off, @levels)
   chart = pack_pieces(folding.pieces, @canvas, @padding)
   counts = folding.leaf_counts(tree)
   var bubbles = List<Bubble>()

@@ -94,7 +94,11 @@ fn rest_of(outline: Outline, group: Id, at: Size, cut_off: F64) -> Piece? {
 
   members = outline.members[group].filter(id => outline.is_small(id, cut_off))
   if members.size < 2 { return none }
+  rest_piece(outline, group, at, members)
+}
 
+// Returns the circle that these members share, in the open group at this position.
+internal fn rest_piece(outline: Outline, group: Id, at: Size, take members: List<Id>) -> Piece {
   // A part of a sum, in the same order, can't overflow if the whole doesn't.
   total = members.sum(id => outline.totals[id])
   Piece { kind: :rest(outline.rest(group, members)), id: group, parent: at, total }

@@ -1,5 +1,5 @@
-import circles { Canvas, Id, Tree, pack_overview, root }
-import ./folding_model { Asked, expect_overview, nodes_within, total_of }
+import circles { Canvas, Detail, Id, Tree, pack_overview, root }
+import ./folding_model { Asked, expect_overview, expect_split, nodes_within, split_tree, total_of }
 import ./rules { children }
 import ./samples { Sample, flat_tree }
 
@@ -11,6 +11,7 @@ table Padding    | gap: F64 {
   bare           | 0.0
   thin           | 2.0
   thick          | 20.0
+  fits_only_few  | 150.0
   wider_than_all | 1000.0
 }
 
@@ -58,10 +59,23 @@ test "a chosen cut-off serves, and neither the lowest nor the next lower does" (
   start = pick_group(tree, at)
   gap = padding.gap
   chosen = pack_overview(tree, canvas, gap, :smallest_radius(F64(radius)), :group(start), levels)
-  expect chosen == pack_overview(tree, canvas, gap, :cut_off(chosen.cut_off), :group(start), levels)
-
   totals = nodes_within(tree, [start]).map(id => total_of(tree, id))
-  lower = totals.filter(total => total < chosen.cut_off)
+  var lower = totals.filter(total => total < chosen.cut_off)
+  members = children(tree, start)
+  if chosen.cut_off == F64.infinity() and chosen.bubbles.size > 1 {
+    expect levels != 0
+    expect_split(tree, start, members, gap, chosen)
+
+    // It stands in for a cut-off that closes the start, which is one above every member's total.
+    lower.retain(total => members.any(id => total_of(tree, id) >= total))
+  } else {
+    expect chosen
+      == pack_overview(tree, canvas, gap, :cut_off(chosen.cut_off), :group(start), levels)
+    if chosen.bubbles.size == 1 and levels != 0 {
+      expect circles.pack(split_tree(tree, start, members), canvas, gap) fails :too_crowded(_)
+    }
+  }
+
   if chosen.cut_off.is_finite() {
     expect totals.has(chosen.cut_off)
     expect chosen.chart.unit_radius * chosen.cut_off.sqrt() >= F64(radius)
@@ -80,6 +94,24 @@ test "a chosen cut-off serves, and neither the lowest nor the next lower does" (
   }
 
   expect finer.chart.unit_radius * cut_off.sqrt() < F64(radius)
+}
+
+test "any start is split by the rules, and so is a rest circle of that split" (
+  sample: Sample,
+  at: u8,
+  pick: u8,
+) {
+  // No circle on this canvas has such a radius, so no cut-off serves but infinity.
+  detail: Detail = :smallest_radius(301.0)
+  (tree, padding) = (sample.tree(), each(0.0, 20.0))
+  start = pick_group(tree, at)
+  if total_of(tree, start) == 0.0 { return }
+  overview = pack_overview(tree, canvas, padding, detail, :group(start))
+  expect_split(tree, start, children(tree, start), padding, overview)
+
+  :rest(rest) = overview.bubbles[Int(pick) % overview.bubbles.size].kind else return
+  opened = pack_overview(tree, canvas, padding, detail, :rest(rest))
+  expect_split(tree, start, rest.members, padding, opened)
 }
 
 test "with nothing folded, an overview has the plain chart's circles" (sample: Sample) {

@@ -3,6 +3,7 @@
 
 import circles { Id, Overview, Tree }
 import ./rules { children, expect_rules }
+import ./samples { flat_tree }
 
 // What an overview should show. `members` are those of the start that count, which is all of its
 // children unless it's a rest circle.
@@ -63,13 +64,57 @@ fn hiding(tree: Tree, members: [Id], form: Form, id: Id, group: Id?) -> Expected
   Expected { form, id, group, total: total_of_all(tree, members), leaves, stands_for }
 }
 
+// Returns the circles of a start that's split, in their order.
+fn split_circles(tree: Tree, start: Id, listed: [Id]) -> List<Expected> {
+  members = listed.filter(member => total_of(tree, member) > 0.0)
+  whole = hiding(tree, members, :open, start, none)
+  var found: List<Expected> = [Expected { ..whole, stands_for: [start] }]
+
+  // Dealing the members out like cards gives lengths that differ by one at most, the longer first.
+  var lengths = [0; 10], left = copy members
+  for i in 0..members.size { lengths[i % 10] += 1 }
+  for length in lengths.filter(length => length > 0) {
+    run = copy left[..length]
+    left.remove_range(0, length)
+    found.push(
+      if length > 1 {
+        hiding(tree, run, :rest(run), start, start)
+      } else {
+        hiding(
+          tree,
+          run,
+          if tree.nodes[run[0]].kind is :group { :closed } else { :leaf },
+          run[0],
+          start,
+        )
+      }
+    )
+  }
+
+  found
+}
+
+// Returns a tree whose plain chart needs as much room as the split does.
+pub fn split_tree(tree: Tree, start: Id, members: [Id]) -> Tree {
+  flat_tree(split_circles(tree, start, members)[1..].map(circle => circle.total))
+}
+
 pub fn expect_overview(tree: Tree, asked: Asked, padding: F64, overview: Overview) {
-  var expected = circles_of(tree, asked, asked.start, 0)
-  expected.sort_by(circle => circle.id)
+  expected = circles_of(tree, asked, asked.start, 0).sorted_by(circle => circle.id)
+  expect_circles(tree, expected, padding, overview)
+  expect overview.cut_off == asked.cut_off
+}
+
+pub fn expect_split(tree: Tree, start: Id, members: [Id], padding: F64, overview: Overview) {
+  expect_circles(tree, split_circles(tree, start, members), padding, overview)
+  expect overview.cut_off == F64.infinity()
+}
+
+fn expect_circles(tree: Tree, take expected: List<Expected>, padding: F64, overview: Overview) {
   for edit circle in expected { circle.stands_for.sort() }
 
   expect described(tree, overview) == expected
-  expect overview.cut_off == asked.cut_off and overview.chart.padding >= padding
+  expect overview.chart.padding >= padding
   expect_placed(overview)
 }
 

@@ -230,14 +230,14 @@ test "a smallest radius folds a crowd that doesn't fit" {
   expect is_near(3.0 * crowd.circle.radius, giant.circle.radius)
 }
 
-test "a smallest radius closes a start that's too deep for the padding, unless levels cut it short" {
+test "a smallest radius splits a start that's too deep for the padding, unless levels cut it short" {
   var tree = Tree.new("root"), group = root
   for _ in 0..200 { group = tree.add_group(group, "group") }
   tree.add_leaf(group, "leaf", 1.0)
 
-  closed = pack_overview(tree, canvas, 4.0, :smallest_radius(3.0))
-  expect closed.cut_off == F64.infinity()
-  expect closed.bubbles.map(bubble => bubble.kind) == [:closed]
+  split = pack_overview(tree, canvas, 4.0, :smallest_radius(3.0))
+  expect split.cut_off == F64.infinity()
+  expect split.bubbles.map(bubble => (bubble.id, bubble.kind)) == [(root, :open), (1, :closed)]
 
   shallow = pack_overview(tree, canvas, 4.0, :smallest_radius(3.0), levels: 3)
   expect shallow.cut_off == 1.0
@@ -245,9 +245,11 @@ test "a smallest radius closes a start that's too deep for the padding, unless l
 }
 
 test "the start's own total is a candidate, and a radius that's just met is enough" {
+  // With a level to spare, this start would be split.
   tree = flat_tree([1.0, 3.0])
-  expect pack_overview(tree, canvas, 4.0, :smallest_radius(300.0)).cut_off == 4.0
-  expect pack_overview(tree, canvas, 4.0, :smallest_radius(300.001)).cut_off == F64.infinity()
+  expect pack_overview(tree, canvas, 4.0, :smallest_radius(300.0), levels: 0).cut_off == 4.0
+  expect pack_overview(tree, canvas, 4.0, :smallest_radius(300.001), levels: 0).cut_off
+    == F64.infinity()
 }
 
 test "a smallest radius gives a start with no weight an infinite cut-off" {

@@ -1,4 +1,6 @@
-import circles { Canvas, Overview, Start, pack_overview }
+import circles { Canvas, Overview, Start, Tree, pack_overview, root }
+import ./folding_model { expect_split }
+import ./rules { children }
 import ./samples { flat_tree }
 
 const canvas = Canvas { width: 800.0, height: 600.0 }
@@ -32,4 +34,62 @@ test "a small group that would stay closed is split into its members" {
   expect overview.bubbles.map(bubble => bubble.kind) == [:open, :leaf, :leaf, :leaf, :leaf]
   expect overview.bubbles.map(bubble => bubble.id) == [0, 1, 2, 3, 4]
   expect overview.cut_off == F64.infinity()
+}
+
+test "a cut-off that's given never splits" {
+  tree = flat_tree([1000.0, 1001.0, 1002.0, 1003.0])
+  overview = pack_overview(tree, canvas, 0.0, :cut_off(each(4006.0, F64.infinity())))
+  expect overview.bubbles.map(bubble => bubble.kind) == [:closed]
+}
+
+// The leaf of zero has id 1, and the others have ids 2 to 13.
+fn zero_and_twelve() -> Tree { flat_tree([0.0] + List.filled(12, 1.0)) }
+
+test "the longer runs come first, and a member with no weight is in none" {
+  tree = zero_and_twelve()
+  overview = pack_overview(tree, canvas, 4.0, :smallest_radius(100.0))
+  (rests, leaves) = (overview.bubbles[1..3], overview.bubbles[3..])
+  expect overview.bubbles[0].kind is :open and overview.stand_in(1) is none
+  expect rests[0].kind is :rest(first) and first.members == [2, 3]
+  expect rests[1].kind is :rest(second) and second.members == [4, 5]
+  expect leaves.map(leaf => leaf.id) == [6, 7, 8, 9, 10, 11, 12, 13]
+  expect leaves.all(leaf => leaf.kind is :leaf)
+  for rest in rests {
+    expect ((rest.circle.radius / leaves[0].circle.radius).powi(2) - 2.0).abs() <= 1e-14
+  }
+
+  opened = pack_overview(tree, canvas, 4.0, :smallest_radius(100.0), start: rest_at(overview, 2))
+  expect opened.cut_off == 1.0
+  expect opened.bubbles.map(bubble => (bubble.id, bubble.kind))
+    == [(0, :open), (4, :leaf), (5, :leaf)]
+}
+
+test "a start stays closed if there's no level to spare, or the padding doesn't fit its split" {
+  (padding, levels) = each<(F64, Int?)>((4.0, 0), (250.0, none))
+  overview =
+    pack_overview(zero_and_twelve(), canvas, padding, :smallest_radius(100.0), levels: levels)
+  expect overview.bubbles.map(bubble => bubble.kind) == [:closed] and overview.cut_off == 12.0
+}
+
+test "a crowd of equal leaves is split too" {
+  tree = flat_tree(List.filled(10_000, 10.0))
+  overview = pack_overview(tree, square, 2.0, :smallest_radius(5.0))
+  expect overview.bubbles.size == 11
+  for at in 1..=10 {
+    opened = pack_overview(tree, square, 2.0, :smallest_radius(5.0), start: rest_at(overview, at))
+    expect overview.bubbles[at].leaves == 1000 and opened.bubbles.size == 1001
+    expect opened.bubbles[1..].all(
+      bubble => bubble.kind is :leaf and overview.stand_in(bubble.id) == at
+    )
+  }
+}
+
+test "a split keeps the rules at the limits of weights and canvases" {
+  weight = each(5e-324, 1.0, F64.max_value() / 16.0)
+  tree = flat_tree(List.filled(13, weight))
+  side = each(1e-30, 1e30)
+  padding = each(0.0, 0.1) * side
+  overview =
+    pack_overview(tree, Canvas { width: side, height: side }, padding, :smallest_radius(side))
+  expect_split(tree, root, children(tree, root), padding, overview)
 }
