@@ -25,7 +25,7 @@ test "padding that can't fit is refused, with the most that can" {
   expect circle_of(circles.pack(flat_tree([1.0]), canvas, 299.9), 1).radius > 0.099
 }
 
-fn most_padding(tree: Tree) -> F64 {
+pub fn most_padding(tree: Tree) -> F64 {
   _ = circles.pack(tree, canvas, 300.0) catch :too_crowded(most) { return most }
   panic("the padding leaves no room for a leaf")
 }

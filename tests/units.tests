@@ -1,6 +1,8 @@
-import circles { Canvas, Chart, pack }
+import circles { Canvas, Chart, Tree, pack }
+import random
+import ./padding { most_padding }
 import ./rules { circle_of, tolerance }
-import ./samples { flat_tree }
+import ./samples { Sample, flat_tree }
 
 const canvas = Canvas { width: 800.0, height: 600.0 }
 
@@ -32,4 +34,47 @@ test "leaves with ties stay where they are when their weights are multiplied" {
     pack(flat_tree([3.0, 2.0, 1.0, 1.0, 1.0]), canvas, 4.0),
     pack(flat_tree([21.0, 14.0, 7.0, 7.0, 7.0]), canvas, 4.0),
   )
+}
+
+// Whole weights with few values make ties, where the last bit of a radius decides what goes where.
+table Spread | most: Int | most_doublings: Int {
+  equal      | 1         | 0
+  tied       | 4         | 0
+  distinct   | 1_000_000 | 0
+  vast       | 4         | 2000
+}
+
+// Returns the sample's tree with new weights, each of which is exactly a multiple of the unit.
+fn reweighed(sample: Sample, spread: Spread, unit: F64) -> Tree {
+  var rng = random.new(sample.seed), tree = Tree.new("root")
+  for node in sample.tree().nodes {
+    parent = node.parent else continue
+    match node.kind {
+      :group => tree.add_group(parent, node.name)
+      :leaf(weight) => {
+        whole = if weight == 0.0 { 0 } else { rng.between(1, spread.most) }
+        doublings = rng.between(0, spread.most_doublings)
+        tree.add_leaf(parent, node.name, (F64(whole) * unit).ldexp(doublings))
+      }
+    }
+  }
+
+  tree
+}
+
+test "weights in exactly the same proportions give the same chart" (
+  sample: Sample,
+  spread: Spread,
+  factor: u16,
+  doublings: u8,
+) {
+  // Starting from the least float leaves room for the vast spread.
+  unit = if spread is :vast { 5e-324 } else { each(5e-324, 1.0, 2.0.powi(900)) }
+  other_unit = unit * (F64(factor) + 1.0) * 2.0.powi(Int(doublings) % 50)
+  tree = reweighed(sample, spread, unit)
+  padding = each(0.0, 0.01, 0.9) * most_padding(tree)
+  chart = pack(tree, canvas, padding)
+  other = pack(reweighed(sample, spread, other_unit), canvas, padding)
+  expect_same_circles(chart, other)
+  expect (chart.padding - other.padding).abs() <= tolerance(chart)
 }
