@@ -16,6 +16,7 @@ None.
 10. A title is centered left to right on its circle, and is never nearer to the circle's top than the inset.
 11. With a smallest radius and a level to spare, a start that has weight is open, unless the padding doesn't fit its split. So a reader who keeps opening circles reaches every positive leaf, exactly once.
 12. A split overview keeps rules 7, 8 and 9, as any overview does.
+13. Weights in exactly the same proportions give the same plain chart.
 
 Rules about distances hold to within the tolerance that README.md states.
 

@@ -161,6 +161,7 @@ On a canvas of 900 by 900, a million leaves at a radius of 3 took 0.2 to 3 secon
 - **The gap is the same at every depth,** and never less than you asked for. It's nearly always within 0.1% of that. It can be well over that where slightly larger leaves would rearrange a group, and the most seen in four million generated charts was 15% more. The leaves are then smaller than they might be, so a slightly different padding may give much larger ones.
 - **Padding takes room from the leaves.** If there's none left, `pack` fails with `:too_crowded(most_padding)`. That's the padding at which the leaves are dots, so ask for well under it. It's the most that `pack` accepts, though another arrangement might have room for more.
 - **Only leaves' areas stand for weights.** A group is as large as its members need.
+- **The weights' unit doesn't matter.** Weights in exactly the same proportions give the same plain chart, to within the tolerance, apart from its `unit_radius`. But **a conversion that rounds the weights can still rearrange a chart.** Dividing cents by 100 is one, since 0.03 isn't exactly three times 0.01 as a float. So pass whole numbers if you have them.
 
 ## How it works
 Each group's circles are placed from largest to smallest. Each is set against the two neighbors on the outer chain that are nearest to the middle, and the smallest circle around them all becomes the group's. Scaling a chart would scale its gaps too, so `pack` packs a few times to find the scale that gives your padding. Last, it checks the finished chart, which takes 0.1 to 0.2 seconds for a million leaves.

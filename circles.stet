@@ -188,7 +188,7 @@ fn scale_to_fit(
   claim if result.0[root] is some(circle) { fills(circle, canvas) }
 
   factor = canvas.inner_radius() / arrangement.radius()
-  unit_radius = factor * arrangement.scale
+  unit_radius = factor * arrangement.scale / tree.heaviest_weight().sqrt()
   var circles = List<Circle?>()
   for id, node in tree.nodes {
     invariant if id > root and circles[root] is some(circle) { fills(circle, canvas) }

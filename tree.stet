@@ -111,8 +111,13 @@ pub spec fn Tree.has_positive_leaf(self) -> Bool {
   any node in @nodes { node.kind is :leaf(weight) and weight > 0.0 }
 }
 
-internal fn Tree.leaf_weights(self) -> List<F64> {
-  @nodes.filter_map(node => if node.kind is :leaf(weight) { weight } else { none })
+internal fn Tree.heaviest_weight(self) -> F64 {
+  var heaviest = 0.0
+  for node in @nodes {
+    if node.kind is :leaf(weight) { heaviest = max(heaviest, weight) }
+  }
+
+  heaviest
 }
 
 // Tells a tree from others, since it has no identity but its nodes. Those are only ever added, so a

@@ -20,9 +20,12 @@ const max_guesses = 24
 // The widest range, from `least_leaf_radius` to `most_root_radius`, needs under 200 halvings.
 const max_halvings = 256
 
+// This is a power of two, so multiplying by it doesn't round.
+const boost: F64 = 2.0.powi(500)
+
 // The lengths here are in units of their own, and only their proportions matter.
 pub data Arrangement {
-  // A leaf's radius is this times the square root of its weight.
+  // The heaviest leaf's radius.
   scale: F64,
   // The distance between neighbors, and from a group's rim to its outermost members.
   gap: F64,
@@ -52,21 +55,19 @@ pub fn arrange(tree: Tree, padding: F64, radius: F64) -> Arrangement {
   claim if padding > 0.0 and result.padding_at(radius) >= padding {
     result.radius() >= min(radius / padding, 1e50) * (1.0 - 0.001) or any larger: F64 {
       larger * (1.0 - 0.001) <= result.scale < larger
-        and not arrange_at(tree, members_by_id(tree), larger, 1.0).padding_at(radius) >= padding
+        and not arrange_at(members_by_id(tree), sizes_by_id(tree), larger, 1.0).padding_at(radius)
+          >= padding
     }
   }
 
-  members = members_by_id(tree)
-
-  // At this scale the heaviest leaf has a radius of 1, so no weight is too large to work with.
-  weights = tree.leaf_weights()
-  heaviest = weights.max() else panic("the tree has a positive leaf")
-  base_scale = 1.0 / heaviest.sqrt()
-  if padding == 0.0 { return arrange_at(tree, members, base_scale, 0.0) }
+  // The last bit of a radius can rearrange a group. So nothing past this line reads a weight, which
+  // would round differently in another unit.
+  (members, sizes) = (members_by_id(tree), sizes_by_id(tree))
+  if padding == 0.0 { return arrange_at(members, sizes, 1.0, 0.0) }
 
   // Scaling a chart scales its gaps too, so the padding can't be known before the packing is. This
   // fixes the gap at 1, and searches for the scale of leaves that gives the root the right radius.
-  var best = arrange_at(tree, members, least_leaf_radius * base_scale, 1.0)
+  var best = arrange_at(members, sizes, least_leaf_radius, 1.0)
   if best.padding_at(radius) < padding { return best }
 
   bare_radius = best.radius()
@@ -74,17 +75,17 @@ pub fn arrange(tree: Tree, padding: F64, radius: F64) -> Arrangement {
   growth = (target - bare_radius) * (1.0 - close_enough / 2.0)
 
   // At the ceiling, the leaves alone would cover all of the root's area.
-  ceiling = target * base_scale / weights.sum(weight => weight / heaviest).sqrt()
+  ceiling = target / sizes.sum(size => size * size).sqrt()
   var low = best.scale, high = ceiling
   var scale = ceiling * growth / target
   for turn in 0..max_guesses + max_halvings {
     invariant identical(low, best.scale)
     invariant if high < ceiling {
-      not arrange_at(tree, members, high, 1.0).padding_at(radius) >= padding
+      not arrange_at(members, sizes, high, 1.0).padding_at(radius) >= padding
     }
 
     if turn >= max_guesses or not low < scale < high { scale = (low + high) / 2.0 }
-    attempt = arrange_at(tree, members, scale, 1.0)
+    attempt = arrange_at(members, sizes, scale, 1.0)
     reached = attempt.radius()
     if attempt.padding_at(radius) >= padding {
       best = attempt
@@ -122,24 +123,37 @@ fn members_by_id(tree: Tree) -> List<List<Id>> {
   members
 }
 
-fn arrange_at(tree: Tree, members: [List<Id>], scale: F64, gap: F64) -> Arrangement {
-  proved require members.size == tree.nodes.size
+// Returns each leaf's radius as a share of the heaviest's, and zero for a group.
+fn sizes_by_id(tree: Tree) -> List<F64> {
+  claim result.size == tree.nodes.size
+
+  heaviest = tree.heaviest_weight()
+  tree.nodes.map(node => if node.kind is :leaf(weight) { size_of(weight, heaviest) } else { 0.0 })
+}
+
+// Dividing is the first step that rounds, and it rounds the true ratio. So weights in the same
+// proportions give the very same size.
+fn size_of(weight: F64, heaviest: F64) -> F64 {
+  ratio = weight / heaviest
+  if ratio >= F64.smallest_normal() { return ratio.sqrt() }
+
+  // A ratio can be too small for a float when its square root isn't.
+  (weight * boost * boost / heaviest).sqrt() / boost
+}
+
+fn arrange_at(members: [List<Id>], sizes: [F64], scale: F64, gap: F64) -> Arrangement {
+  proved require members.size == sizes.size, sizes.size > 0
   proved require every group in members {
-    every id in group { id < tree.nodes.size }
+    every id in group { id < sizes.size }
   }
 
-  claim result.circles.size == tree.nodes.size
+  claim result.circles.size == sizes.size
 
-  var circles = List.filled(tree.nodes.size, Circle { x: 0.0, y: 0.0, radius: 0.0 })
+  var circles = sizes.map(size => Circle { x: 0.0, y: 0.0, radius: scale * size })
 
   // Children come after their parents, so going backward sizes them first.
-  for id, node in reverse tree.nodes {
-    match node.kind {
-      :leaf(weight) => circles[id].radius = scale * weight.sqrt()
-      :group => if not members[id].is_empty() {
-        circles[id].radius = pack_group(edit circles, members[id], gap)
-      }
-    }
+  for id, group in reverse members {
+    if not group.is_empty() { circles[id].radius = pack_group(edit circles, group, gap) }
   }
 
   Arrangement { scale, gap, circles }

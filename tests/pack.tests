@@ -85,6 +85,14 @@ test "the rules hold at the limits of weights and canvases" {
   expect_rules(tree, circles.pack(tree, extreme))
 }
 
+test "a group holds its leaf, though the ratio of the weights is too small for a float" {
+  var tree = flat_tree([1e250])
+  group = tree.add_group(root, "group")
+  speck = tree.add_leaf(group, "speck", each(1e-57, 1e-70, 1e-250))
+  chart = circles.pack(tree, canvas)
+  expect (circle_of(chart, group).radius / circle_of(chart, speck).radius - 1.0).abs() <= 1e-15
+}
+
 test "a tree can be deeper than the stack" {
   var tree = Tree.new("root"), group = root
   for _ in 0..100_000 { group = tree.add_group(group, "group") }
