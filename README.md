@@ -201,6 +201,7 @@ Of `pack_overview`:
 - `overview.chart` has just the bubbles' circles, so what's proved of views, labels and titles holds for them.
 - A cut-off that you give is the one reported. At one that it chooses, a leaf of that weight has at least your radius, or the cut-off is infinite. That it folds no more than the rules say is only tested.
 - It never says `:too_crowded` of a smallest radius.
+- With a smallest radius, and `levels` that isn't 0, a start that has weight is open unless there's some padding and the packing refuses it for the start's split. All of the rules above hold for a split too. How its runs are cut, and that a reader gets to every leaf in the end, are only tested.
 - It refuses every bad canvas, padding, cut-off, radius or number of levels, and never calls a good one bad. It always ends.
 
 Of views:
@@ -232,13 +233,15 @@ Of titles:
 ### Only tested
 - That a valid tree passes the check, and that `pack` accepts any padding up to the most that a refusal names.
 - That the packing is tight and the padding is even: each circle is just the padding from a neighbor, and `chart.padding` is close to what you asked for.
+- That weights in exactly the same proportions give the same chart.
 - That the check is quick, whatever the order of a group's members.
 - That equal siblings are placed in the order they were added, and that with no padding a group's only member has the group's circle.
 - That a title is offered wherever it has room. Generated charts' titles are compared with a search for the highest place.
 - That no name in the demo runs into another, whatever it zooms to.
 - That `measure` is asked once about each node that has a circle, and about no other.
 - Which of an overview's groups are closed, which members share a rest circle, which group each circle is drawn in, each circle's total, an open group's count of leaves, and which circle stands for a group. Generated overviews are compared with a plain model of those rules.
-- That a chosen cut-off is a candidate, that the lowest or next lower one wouldn't have served, and that giving it yourself gives the same overview.
+- That a chosen cut-off is a candidate, that the lowest or next lower one wouldn't have served, and that giving it yourself gives the same overview unless the start was split.
+- That a start is only split where the rules say, into the runs that they give, and that a padding of a tenth of the canvas's shorter side fits a split. A generated reader opens every circle, and has to reach each positive leaf exactly once.
 - That just the bad starts and the totals that overflow are refused, and that `pack_overview` doesn't panic. A rest circle's tree is recognized by a 64-bit hash.
 - What the packing does when a link on the chain has no room, or none has. No known tree gets there, so the tests block the links by hand.
 

@@ -115,8 +115,10 @@ pub fn pack_overview(
   claim if succeeds and detail is :smallest_radius(radius) { result.serves(radius) }
 
   // With a smallest radius and a level to spare, only the padding can keep the start closed.
-  claim if succeeds and detail is :smallest_radius(_) and levels != 0 and result.is_closed() {
-    padding > 0.0
+  claim if succeeds and detail is :smallest_radius(_) and levels != 0 {
+    if result.bubbles.size > 0 and result.bubbles[0].kind is not :open {
+      padding > 0.0 and not fits_split(tree, Outline.new(tree, start), canvas, padding)
+    }
   }
 
   // Each refusal has its cause, and only padding at a given cut-off can be too crowded.
@@ -210,20 +212,41 @@ fn Request.overview_that_serves(self, tree: Tree, cut_off: F64, radius: F64) -> 
 
 // Returns none if the padding doesn't fit.
 fn Request.split_overview(self, tree: Tree) -> Overview? {
+  proved require @outline.suits(tree)
+  claim if result is some(overview) {
+    @is_met_by(tree, overview) and overview.cut_off == F64.infinity() and not overview.is_closed()
+  }
+
+  claim if result is none {
+    @padding > 0.0 and not fits_split(tree, @outline, @canvas, @padding)
+  }
+
   @lay_out(tree, split(tree, @outline), F64.infinity()) catch _ { return none }
 }
 
 fn Request.overview_at(self, tree: Tree, cut_off: F64) -> Overview fails PackError {
   proved require @outline.suits(tree)
+  claim if succeeds {
+    @is_met_by(tree, result) and identical(result.cut_off, cut_off)
+  }
+
+  claim if fails {
+    fails :too_crowded(most) and most < @padding and @padding > 0.0
+  }
 
   @lay_out(tree, fold(tree, @outline, cut_off, @levels), cut_off)
 }
 
 fn Request.lay_out(self, tree: Tree, take folding: Folding, cut_off: F64) -> Overview
     fails PackError {
-  proved require @outline.suits(tree)
+  proved require folding.suits(tree, @outline)
+  claim succeeds == (pack_pieces(folding.pieces, @canvas, @padding) returns _)
   claim if succeeds {
     @is_met_by(tree, result) and identical(result.cut_off, cut_off)
+  }
+
+  claim if succeeds and folding.pieces.first() is some(start) and start.kind is :open {
+    not result.is_closed()
   }
 
   claim if fails {
@@ -351,6 +374,10 @@ spec fn Request.is_met_by(self, tree: Tree, overview: Overview) -> Bool {
     and overview.counts_its_leaves(tree)
     and overview.stand_ins.size == @outline.depths.size
     and every id, slot in overview.stand_ins { (slot is none) == (@outline.depths[id] is none) }
+}
+
+spec fn fits_split(tree: Tree, outline: Outline, canvas: Canvas, padding: F64) -> Bool {
+  pack_pieces(split(tree, outline).pieces, canvas, padding) returns _
 }
 
 // A leaf as heavy as the cut-off would have at least this radius.

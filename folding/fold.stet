@@ -20,16 +20,7 @@ pub data Folding {
 
 pub fn fold(tree: Tree, outline: Outline, cut_off: F64, levels: Int?) -> Folding {
   proved require outline.suits(tree)
-  claim are_nested(result.pieces)
-  claim result.stand_ins.size == tree.nodes.size
-  claim every id, slot in result.stand_ins { (slot is none) == (outline.depths[id] is none) }
-  claim every id, slot in result.stand_ins {
-    if slot is some(at) {
-      at < result.pieces.size
-        and (tree.nodes[id].kind is :group or result.pieces[at].kind is not :open)
-        and covers(tree, result.pieces[at].kind, result.pieces[at].id, id)
-    }
-  }
+  claim result.suits(tree, outline)
 
   var pieces = List<Piece>(), stand_ins = List<Size?>()
   for id, node in tree.nodes {
@@ -130,6 +121,22 @@ pub fn Folding.leaf_counts(self, tree: Tree) -> List<Size> {
   }
 
   counts
+}
+
+// Just the nodes in the outline have a stand-in, which is a piece that they lie in. A leaf's is
+// solid.
+pub spec fn Folding.suits(self, tree: Tree, outline: Outline) -> Bool {
+  are_nested(@pieces)
+    and @stand_ins.size == tree.nodes.size
+    and outline.depths.size == tree.nodes.size
+    and every id, slot in @stand_ins { (slot is none) == (outline.depths[id] is none) }
+    and every id, slot in @stand_ins {
+      if slot is some(at) {
+        at < @pieces.size
+          and (tree.nodes[id].kind is :group or @pieces[at].kind is not :open)
+          and covers(tree, @pieces[at].kind, @pieces[at].id, id)
+      }
+    }
 }
 
 // Every piece but the first lies in an open one that comes before it.

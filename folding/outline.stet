@@ -37,6 +37,7 @@ pub data Outline {
 }
 
 pub fn Outline.new(tree: Tree, start: Start) -> Outline {
+  proved require tree.has_group(start.id())
   claim result.suits(tree) and result.start == start.id()
   claim keeps_what_is_within(tree, start, result.depths)
 
@@ -109,7 +110,8 @@ internal fn Outline.rest(self, group: Id, take members: List<Id>) -> Rest {
 }
 
 pub spec fn Outline.suits(self, tree: Tree) -> Bool {
-  hang_from(tree, @start, @depths)
+  tree.has_group(@start)
+    and hang_from(tree, @start, @depths)
     and @totals.size == tree.nodes.size
     and @members.size == tree.nodes.size
     and every id, node in tree.nodes {
