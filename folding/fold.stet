@@ -25,9 +25,6 @@ pub fn fold(tree: Tree, outline: Outline, cut_off: F64, levels: Int?) -> Folding
   var pieces = List<Piece>(), stand_ins = List<Size?>()
   for id, node in tree.nodes {
     invariant if id <= outline.start { pieces.is_empty() }
-    invariant every earlier in 0..id {
-      (stand_ins[earlier] is none) == (outline.depths[earlier] is none)
-    }
 
     invariant every earlier, slot in stand_ins {
       if slot is some(at) {

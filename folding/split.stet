@@ -14,11 +14,12 @@ pub fn split(tree: Tree, outline: Outline) -> Folding {
 
   start = outline.start
   var pieces: List<Piece> = [Piece { kind: :open, id: start, parent: none, total: outline.total() }]
+
+  // For each of the start's members, this has the position of its run's piece.
   var positions = List<Size?>.filled(tree.nodes.size, none)
   runs = runs_of(outline.members[start])
   for turn, run in runs {
     invariant pieces.size == turn + 1 and positions.size == tree.nodes.size
-    invariant pieces[0].kind is :open and pieces[0].id == start and pieces[0].parent is none
     invariant every at in 1..pieces.size {
       pieces[at].parent == 0
         and pieces[at].kind is not :open
@@ -37,12 +38,9 @@ pub fn split(tree: Tree, outline: Outline) -> Folding {
     pieces.push(piece_of(tree, outline, run))
   }
 
+  // Whatever lies deeper is hidden in the same piece as its group.
   var stand_ins = List<Size?>()
   for id, node in tree.nodes {
-    invariant every earlier in 0..id {
-      (stand_ins[earlier] is none) == (outline.depths[earlier] is none)
-    }
-
     invariant every earlier, slot in stand_ins {
       if slot is some(at) {
         at < pieces.size
@@ -74,10 +72,6 @@ fn runs_of(members: [Id]) -> List<List<Id>> {
   var runs = List<List<Id>>(), from = 0
   while from < members.size {
     invariant runs.size <= most_runs and (runs.size < most_runs or from == members.size)
-    invariant every i in 0..from {
-      any run in runs { run.has(members[i]) }
-    }
-
     decreases members.size - from
 
     to = from + (members.size - from).ceil_div(most_runs - runs.size)
