@@ -146,6 +146,7 @@ It refuses a bad canvas or padding as `pack` does. It also refuses a start that 
 
 A cut-off *serves* if the padding fits and a leaf of that weight would have at least the smallest radius, and infinity always serves. Of infinity and the totals within the start, the package takes the lowest if it serves, and otherwise one that serves where the next lower doesn't. Giving that cut-off yourself gives the same overview, unless the start was split.
 - **Some circles can still be smaller than the radius,** such as a lone small member, or the rest circle above.
+- **There's no lower limit, even for a circle that has to be opened,** since its area stays true. Beside a leaf of 4e9, a group of ten leaves of 400 is closed with a radius of 0.45, on 900 by 900 with padding 2 and a smallest radius of 3. So don't rely on a click inside the circle. Send a click that misses to the nearest closed group or rest circle within a few pixels, or list those beside the chart, or magnify one with `overview.chart.zoom_to(at)`. Opening takes only the bubble's `id` or its `rest`, and it then fills the canvas, however small it was.
 - **Equal members fold together,** if there isn't room for them all.
 
 If the chosen cut-off would leave the start closed, and `levels` isn't 0, the start is *split* instead. So a reader who keeps opening circles reaches every positive leaf, exactly once. At a radius of 5, the mail above opens as ten rest circles of 1,000 leaves, and each of those opens to show its leaves.

@@ -257,6 +257,23 @@ test "a smallest radius gives a start with no weight an infinite cut-off" {
   expect overview.bubbles.is_empty() and overview.cut_off == F64.infinity()
 }
 
+test "a closed group can be far below the smallest radius, and still be zoomed to and opened" {
+  var tree = flat_tree([4e9])
+  group = tree.add_group(root, "group")
+  for _ in 0..10 { tree.add_leaf(group, "leaf", 400.0) }
+
+  square = Canvas { width: 900.0, height: 900.0 }
+  overview = pack_overview(tree, square, 2.0, :smallest_radius(3.0))
+  [_, _, speck] = overview.bubbles else panic("there should be three circles")
+  expect speck.kind is :closed and speck.circle.radius.to_fixed(2) == "0.45"
+
+  view = overview.chart.zoom_to(2) else panic("every bubble has a view")
+  expect is_near(view.apply(speck.circle).radius, 450.0)
+
+  opened = pack_overview(tree, square, 2.0, :smallest_radius(3.0), start: :group(speck.id))
+  expect opened.bubbles.count(bubble => bubble.kind is :leaf) == 10
+}
+
 test "a rest circle is placed before a sibling of its own size" {
   overview = pack_overview(flat_tree([2.0, 1.0, 1.0]), canvas, 0.0, :cut_off(2.0))
   [_, rest, leaf] = overview.bubbles else panic("there should be three circles")
