@@ -1,5 +1,5 @@
 // Makes overviews of trees with a million leaves at a smallest radius of 3, and checks that each
-// counts every leaf and takes only seconds. An argument sets the padding.
+// is open, counts every leaf and takes only seconds. An argument sets the padding.
 
 import circles { Canvas, Overview, Tree, pack_overview }
 import ./large { Shape, tree_of }
@@ -20,6 +20,7 @@ fn check(tree: Tree, overview: Overview) {
     }
   }
 
+  if overview.bubbles[0].kind is not :open { panic("a reader can't get past the start") }
   if overview.bubbles[0].leaves != leaves { panic("the start doesn't count every leaf") }
   if overview.chart.unit_radius * overview.cut_off.sqrt() < 3.0 { panic("the cut-off is too low") }
 }
