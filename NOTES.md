@@ -22,7 +22,7 @@ Rules about distances hold to within the tolerance that README.md states.
 
 ## Other rules that a user would notice
 - The same tree, canvas and padding always give the same chart. Siblings of equal size are placed in the order they were added.
-- Padding that can't fit is refused, and never quietly reduced. No other sizes are tried first, though larger leaves have packed with up to 8% more, so a chart's own `padding` may be refused if it's asked for.
+- Padding that can't fit is refused, and never quietly reduced. No other sizes are tried first, though larger leaves have packed with up to 10% more, so a chart's own `padding` may be refused if it's asked for.
 - The search for a scale stops at the first rearrangement that it closes in on. With a padding near the most that fits, leaves have had a fifth of the radius that one more unit of padding gives them.
 - A small group isn't always as tight as it could be. Nine equal leaves cover 45% of their group, where seven cover 78%.
 - The package has no fonts, so the caller measures each label.
