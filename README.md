@@ -155,14 +155,14 @@ If the chosen cut-off would leave the start closed, and `levels` isn't 0, the st
 - The cut-off is reported as infinite. **A cut-off that you give never splits anything,** so an infinite one gives a closed start.
 - If the padding doesn't fit those circles, the start stays closed, at the chosen cut-off. That takes a padding of over a tenth of the canvas's shorter side.
 
-On a canvas of 900 by 900, a million leaves at a radius of 3 took 0.2 to 3 seconds with a padding of 2. With no padding, trees that also had a million groups took up to 24.
+On a canvas of 900 by 900, a million leaves at a radius of 3 took 0.2 to 4 seconds with a padding of 2. With no padding, trees that also had a million groups took up to 24.
 
 **Choosing a cut-off is slow when most of a huge tree will show,** as on a large canvas or at a small radius, since each cut-off that it tries is a whole packing. For a million log-normal leaves on 9000 by 9000, with padding 1 and radius 1, choosing took from 89 seconds to nearly two minutes, where giving that cut-off took 5 or 6 seconds. So keep `overview.cut_off`, and pass it as `:cut_off` to draw the same tree again with the same start, canvas, padding and levels. If it's infinite, ask by the radius again, since the start may have been split.
 
 ## Padding and tolerance
 - **The tolerance is 1e-12 of the canvas's longer side.** Siblings keep the padding between them, children keep it from their parent's rim, and every circle is on the canvas, to within that. A zoom magnifies it with everything else, and stops at `max_zoom`, which is 1e12 times.
 - **The gap is the same at every depth,** and never less than you asked for. It's nearly always within 0.1% of that. It can be well over that where slightly larger leaves would rearrange a group, and the most seen is 17% more. The leaves are then smaller than they might be, so a slightly different padding may give much larger ones.
-- **Padding takes room from the leaves.** If there's none left, `pack` fails with `:too_crowded(most_padding)`. That's the padding at which the leaves are dots, so ask for well under it. It's the most that `pack` accepts, though another arrangement might have room for more, and one has had room for 10% more.
+- **Padding takes room from the leaves.** If there's none left, `pack` fails with `:too_crowded(most_padding)`. That's the padding at which the leaves are dots, so ask for well under it. It's the most that `pack` accepts, though another arrangement might have room for more. The most seen is 10% more.
 - **Only leaves' areas stand for weights.** A group is as large as its members need.
 - **The weights' unit doesn't matter.** Weights in exactly the same proportions give the same plain chart, to within the tolerance, apart from its `unit_radius`. But **a conversion that rounds the weights can still rearrange a chart.** Dividing cents by 100 is one, since 0.03 isn't exactly three times 0.01 as a float. So pass whole numbers if you have them.
 

@@ -3,7 +3,8 @@
 
 import ../tree { Id, Stamp, Tree }
 
-// The small members of a group that share one circle. They're in id order.
+// The members of a group that share one circle, because they're small or are a run of a split.
+// They're in id order.
 pub type Rest { pub readonly group: Id, pub readonly members: List<Id>, stamp: Stamp }
 
 Rest is Equal
