@@ -1,12 +1,7 @@
-test "rounding doesn't carry a deep circle past any edge of the canvas" {
-  // Every group touches the left of the root's rim, and each one's center rounds the same way.
-  var tree = Tree.new("root"), group = root
-  for _ in 0..50_000 {
-    tree.add_leaf(group, "speck", 4e-20)
-    group = tree.add_group(group, "group")
-  }
+import ./tests/samples { leaning_chain }
 
-  tree.add_leaf(group, "leaf", 1.0)
+test "rounding doesn't carry a deep circle past any edge of the canvas" {
+  (tree, _) = leaning_chain()
   canvas = Canvas { width: 600.0, height: 600.0 }
 
   // The packing sets a pair side by side, so this turns it to face each edge.

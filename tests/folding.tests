@@ -1,9 +1,8 @@
 import circles { Canvas, Detail, Id, Tree, pack_overview, root }
 import ./folding_model { Asked, expect_overview, expect_split, nodes_within, split_tree, total_of }
+import ./helpers { canvas, ids_of, rest_of }
 import ./rules { children }
-import ./samples { Sample, flat_tree }
-
-const canvas = Canvas { width: 800.0, height: 600.0 }
+import ./samples { Sample, chain_of, flat_tree }
 
 type Levels = Int where 0 <= it <= 4
 
@@ -17,7 +16,7 @@ table Padding    | gap: F64 {
 
 // Returns a group, which is the root for half of the picks.
 fn pick_group(tree: Tree, pick: u8) -> Id {
-  groups = List.filled_by(tree.nodes.size, i => Size(i)).filter(id => tree.nodes[id].kind is :group)
+  groups = ids_of(tree).filter(id => tree.nodes[id].kind is :group)
   if pick % 2 == 0 { root } else { groups[Int(pick / 2) % groups.size] }
 }
 
@@ -38,7 +37,7 @@ test "any rest circle can be opened, and so can one inside it" (sample: Sample, 
   var overview = pack_overview(tree, canvas, 2.0, :cut_off(pick_total(tree, cuts[0])))
   for cut in cuts[1..] {
     bubble = overview.bubbles.last_where(bubble => bubble.kind is :rest(_)) else return
-    :rest(rest) = bubble.kind else panic("it's a rest circle")
+    rest = rest_of(bubble)
     cut_off = total_of(tree, rest.members[Int(cut) % rest.members.size])
     opened = pack_overview(tree, canvas, 2.0, :cut_off(cut_off), :rest(rest))
     asked = Asked { start: bubble.id, members: rest.members, cut_off, levels: none }
@@ -133,9 +132,7 @@ test "an overview keeps the rules at the limits of weights and canvases" {
 }
 
 test "an overview's tree can be deeper than the stack" {
-  var tree = Tree.new("root"), group = root
-  for _ in 0..100_000 { group = tree.add_group(group, "group") }
-  leaf = tree.add_leaf(group, "leaf", 1.0)
+  (tree, leaf) = chain_of(100_000)
   levels = each(3, 200_000)
   overview = pack_overview(tree, canvas, 0.0, :cut_off(1.0), levels: levels)
   expect overview.stand_in(leaf) == min(levels, leaf) and overview.bubbles[0].leaves == 1

@@ -2,6 +2,7 @@
 // of the package's folding.
 
 import circles { Id, Overview, Tree }
+import ./helpers { ids_of }
 import ./rules { children, expect_rules }
 import ./samples { flat_tree }
 
@@ -119,7 +120,7 @@ fn expect_circles(tree: Tree, take expected: List<Expected>, padding: F64, overv
 }
 
 fn described(tree: Tree, overview: Overview) -> List<Expected> {
-  ids = List.filled_by(tree.nodes.size, id => Size(id))
+  ids = ids_of(tree)
   List.filled_by(overview.bubbles.size, at => {
     bubble = overview.bubbles[at]
     form: Form = match bubble.kind {

@@ -1,14 +1,11 @@
-import circles { Canvas, Circle, Id, Label, LabelSize, View, root }
+import circles { Circle, Id, Label, LabelSize, View, root }
 import sim
 import tasks
+import ./helpers { box, canvas }
 import ./samples { Sample, flat_tree }
-
-const canvas = Canvas { width: 800.0, height: 600.0 }
 
 // Leaf 1 has a radius of 100 and is at (600, 300). Leaf 2 has a radius of 200 and is at (300, 300).
 fn pair() -> circles.Chart { circles.pack(flat_tree([1.0, 4.0]), canvas) }
-
-fn box(width: F64, height: F64) -> LabelSize { LabelSize { width, height } }
 
 test "it's the corners that have to fit, and they may touch the rim" {
   size = box(160.0, 120.0)

@@ -1,9 +1,9 @@
 import circles {
   Bubble, Canvas, Circle, Id, LabelSize, Node, Overview, Start, Tree, View, pack_overview, root,
 }
-import ./samples { flat_tree }
+import ./helpers { canvas, rest_of, square }
+import ./samples { chain_of, flat_tree }
 
-const canvas = Canvas { width: 800.0, height: 600.0 }
 const whole = Circle { x: 400.0, y: 300.0, radius: 300.0 }
 
 fn letters() -> Tree {
@@ -116,11 +116,7 @@ test "a group can be the start, and nothing outside it is shown" {
 
 // Returns the start that opens the root's rest circle of B, d and e.
 fn roots_rest() -> Start {
-  :rest(rest) = bubble_for(pack_overview(letters(), canvas, 4.0, :cut_off(11.0)), "d").kind else {
-    panic("d is in a rest circle")
-  }
-
-  :rest(rest)
+  :rest(rest_of(bubble_for(pack_overview(letters(), canvas, 4.0, :cut_off(11.0)), "d")))
 }
 
 test "a rest circle opens as its group with only those members" {
@@ -226,15 +222,12 @@ test "a smallest radius folds a crowd that doesn't fit" {
   overview = pack_overview(giant_and_specks(), canvas, 10.0, :smallest_radius(3.0))
   [_, crowd, giant] = overview.bubbles else panic("there should be three circles")
   expect overview.cut_off == 90_000.0 and giant.kind is :leaf
-  expect crowd.kind is :rest(rest) and rest.members.size == 10_000 and crowd.leaves == 10_000
+  expect rest_of(crowd).members.size == 10_000 and crowd.leaves == 10_000
   expect is_near(3.0 * crowd.circle.radius, giant.circle.radius)
 }
 
 test "a smallest radius splits a start that's too deep for the padding, unless levels cut it short" {
-  var tree = Tree.new("root"), group = root
-  for _ in 0..200 { group = tree.add_group(group, "group") }
-  tree.add_leaf(group, "leaf", 1.0)
-
+  (tree, _) = chain_of(200)
   split = pack_overview(tree, canvas, 4.0, :smallest_radius(3.0))
   expect split.cut_off == F64.infinity()
   expect split.bubbles.map(bubble => (bubble.id, bubble.kind)) == [(root, :open), (1, :closed)]
@@ -262,7 +255,6 @@ test "a closed group can be far below the smallest radius, and still be zoomed t
   group = tree.add_group(root, "group")
   for _ in 0..10 { tree.add_leaf(group, "leaf", 400.0) }
 
-  square = Canvas { width: 900.0, height: 900.0 }
   overview = pack_overview(tree, square, 2.0, :smallest_radius(3.0))
   [_, _, speck] = overview.bubbles else panic("there should be three circles")
   expect speck.kind is :closed and speck.circle.radius.to_fixed(2) == "0.45"

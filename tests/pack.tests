@@ -1,9 +1,8 @@
 import circles { Canvas, Chart, Circle, Id, Tree, root }
 import random
+import ./helpers { canvas }
 import ./rules { children, circle_of, expect_rules, is_on_canvas, tolerance }
-import ./samples { Sample, flat_tree }
-
-const canvas = Canvas { width: 800.0, height: 600.0 }
+import ./samples { Sample, chain_of, flat_tree, leaning_chain }
 
 test "two leaves sit side by side, in a root that fills the canvas" {
   chart = circles.pack(flat_tree([1.0, 4.0]), canvas)
@@ -94,21 +93,12 @@ test "a group holds its leaf, though the ratio of the weights is too small for a
 }
 
 test "a tree can be deeper than the stack" {
-  var tree = Tree.new("root"), group = root
-  for _ in 0..100_000 { group = tree.add_group(group, "group") }
-  leaf = tree.add_leaf(group, "leaf", 1.0)
+  (tree, leaf) = chain_of(100_000)
   expect circle_of(circles.pack(tree, canvas), leaf).radius == 300.0
 }
 
 test "rounding doesn't add up, level by level, until a deep circle leaves the canvas" {
-  // Every group touches the canvas's left edge, and each one's center rounds the same way.
-  var tree = Tree.new("root"), group = root
-  for _ in 0..50_000 {
-    tree.add_leaf(group, "speck", 4e-20)
-    group = tree.add_group(group, "group")
-  }
-
-  leaf = tree.add_leaf(group, "leaf", 1.0)
+  (tree, leaf) = leaning_chain()
   chart = circles.pack(tree, Canvas { width: 600.0, height: 600.0 })
   expect is_on_canvas(circle_of(chart, leaf), chart)
 }

@@ -1,8 +1,7 @@
-import circles { Canvas, Tree }
+import circles
+import ./helpers { canvas, most_padding }
 import ./rules { circle_of, expect_rules }
 import ./samples { Sample, flat_tree }
-
-const canvas = Canvas { width: 800.0, height: 600.0 }
 
 test "padding is in the canvas's units, between leaves and inside the rim" {
   // Across the root's 600, there are three gaps and two leaves.
@@ -23,11 +22,6 @@ test "padding that can't fit is refused, with the most that can" {
   expect circles.pack(flat_tree([1.0]), canvas, 300.0) fails :too_crowded(_)
   expect circles.pack(flat_tree([1.0]), canvas, F64.max_value()) fails :too_crowded(_)
   expect circle_of(circles.pack(flat_tree([1.0]), canvas, 299.9), 1).radius > 0.099
-}
-
-pub fn most_padding(tree: Tree) -> F64 {
-  _ = circles.pack(tree, canvas, 300.0) catch :too_crowded(most) { return most }
-  panic("the padding leaves no room for a leaf")
 }
 
 test "any padding up to the most that a refusal names is accepted" (sample: Sample) {

@@ -1,9 +1,8 @@
 // Follows a reader who opens every circle that hides something.
 
-import circles { Canvas, Id, Start, Tree, pack_overview, root }
+import circles { Id, Start, Tree, pack_overview, root }
+import ./helpers { canvas, ids_of }
 import ./samples { Sample }
-
-const canvas = Canvas { width: 800.0, height: 600.0 }
 
 // A tenth of the canvas's shorter side leaves room for the few circles that a reader needs.
 type Padding = Int where 0 <= it <= 60
@@ -44,8 +43,7 @@ test "a reader who keeps opening circles reaches every positive leaf, exactly on
   levels: Levels?,
 ) {
   tree = sample.tree()
-  ids = List.filled_by(tree.nodes.size, i => Size(i))
-  positive = ids.filter(id => tree.nodes[id].kind is :leaf(weight) and weight > 0.0)
+  positive = ids_of(tree).filter(id => tree.nodes[id].kind is :leaf(weight) and weight > 0.0)
 
   // The largest of these radii don't fit on the canvas at all.
   expect leaves_reached(tree, F64(padding), 2.0 * F64(radius), levels).sorted() == positive

@@ -2,6 +2,7 @@
 // package's geometry.
 
 import circles { Chart, Circle, Id, Tree, root }
+import ./helpers { ids_of }
 
 // This is the tolerance that README.md states.
 pub fn tolerance(chart: Chart) -> F64 { 1e-12 * max(chart.canvas.width, chart.canvas.height) }
@@ -11,7 +12,7 @@ pub fn circle_of(chart: Chart, id: Id) -> Circle { chart.circles[id] else panic(
 fn distance(a: Circle, b: Circle) -> F64 { (a.x - b.x).hypot(a.y - b.y) }
 
 pub fn children(tree: Tree, id: Id) -> List<Id> {
-  List.filled_by(tree.nodes.size, i => Size(i)).filter(child => tree.nodes[child].parent == id)
+  ids_of(tree).filter(child => tree.nodes[child].parent == id)
 }
 
 fn holds_positive_leaf(tree: Tree, id: Id) -> Bool {

@@ -41,3 +41,24 @@ pub fn flat_tree(weights: [F64]) -> Tree {
   for weight in weights { tree.add_leaf(root, "leaf", weight) }
   tree
 }
+
+// Returns a chain of nested groups, and the id of the leaf of weight 1 in the deepest.
+pub fn chain_of(groups: Int) -> (Tree, Id) {
+  var tree = Tree.new("root"), group = root
+  for _ in 0..groups { group = tree.add_group(group, "group") }
+  leaf = tree.add_leaf(group, "leaf", 1.0)
+  (tree, leaf)
+}
+
+// Returns a chain with a speck beside each group, and the id of the leaf in the deepest. Every
+// group touches the left of the root's rim, and each one's center rounds the same way.
+pub fn leaning_chain() -> (Tree, Id) {
+  var tree = Tree.new("root"), group = root
+  for _ in 0..50_000 {
+    tree.add_leaf(group, "speck", 4e-20)
+    group = tree.add_group(group, "group")
+  }
+
+  leaf = tree.add_leaf(group, "leaf", 1.0)
+  (tree, leaf)
+}

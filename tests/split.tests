@@ -1,16 +1,8 @@
-import circles { Canvas, Overview, Start, Tree, pack_overview, root }
+import circles { Canvas, Tree, pack_overview, root }
 import ./folding_model { expect_split }
+import ./helpers { canvas, rest_of, square }
 import ./rules { children }
 import ./samples { flat_tree }
-
-const canvas = Canvas { width: 800.0, height: 600.0 }
-const square = Canvas { width: 900.0, height: 900.0 }
-
-// Returns the start that opens the rest circle at this position.
-fn rest_at(overview: Overview, at: Size) -> Start {
-  :rest(rest) = overview.bubbles[at].kind else panic("it should be a rest circle")
-  :rest(rest)
-}
 
 test "a crowd with no room is split into ten rest circles, which can be opened" {
   tree = flat_tree(List.filled_by(70_000, i => F64(i + 1)))
@@ -20,11 +12,11 @@ test "a crowd with no room is split into ten rest circles, which can be opened" 
   expect overview.bubbles[1..].all(bubble => bubble.kind is :rest(_) and bubble.leaves == 7000)
 
   (first, last) = (overview.bubbles[1], overview.bubbles[10])
-  expect first.kind is :rest(rest) and rest.members == List.filled_by(7000, i => Size(i + 1))
+  expect rest_of(first).members == List.filled_by(7000, i => Size(i + 1))
   expect first.total == 24_503_500.0
   expect last.total == 465_503_500.0 and overview.stand_in(63_001) == 10
 
-  opened = pack_overview(tree, square, 2.0, :smallest_radius(3.0), start: rest_at(overview, 10))
+  opened = pack_overview(tree, square, 2.0, :smallest_radius(3.0), :rest(rest_of(last)))
   expect opened.cut_off == 63_001.0 and opened.bubbles.size == 7001
 }
 
@@ -50,15 +42,15 @@ test "the longer runs come first, and a member with no weight is in none" {
   overview = pack_overview(tree, canvas, 4.0, :smallest_radius(100.0))
   (rests, leaves) = (overview.bubbles[1..3], overview.bubbles[3..])
   expect overview.bubbles[0].kind is :open and overview.stand_in(1) is none
-  expect rests[0].kind is :rest(first) and first.members == [2, 3]
-  expect rests[1].kind is :rest(second) and second.members == [4, 5]
+  expect rest_of(rests[0]).members == [2, 3]
+  expect rest_of(rests[1]).members == [4, 5]
   expect leaves.map(leaf => leaf.id) == [6, 7, 8, 9, 10, 11, 12, 13]
   expect leaves.all(leaf => leaf.kind is :leaf)
   for rest in rests {
     expect ((rest.circle.radius / leaves[0].circle.radius).powi(2) - 2.0).abs() <= 1e-14
   }
 
-  opened = pack_overview(tree, canvas, 4.0, :smallest_radius(100.0), start: rest_at(overview, 2))
+  opened = pack_overview(tree, canvas, 4.0, :smallest_radius(100.0), :rest(rest_of(rests[1])))
   expect opened.cut_off == 1.0
   expect opened.bubbles.map(bubble => (bubble.id, bubble.kind))
     == [(0, :open), (4, :leaf), (5, :leaf)]
@@ -76,7 +68,8 @@ test "a crowd of equal leaves is split too" {
   overview = pack_overview(tree, square, 2.0, :smallest_radius(5.0))
   expect overview.bubbles.size == 11
   for at in 1..=10 {
-    opened = pack_overview(tree, square, 2.0, :smallest_radius(5.0), start: rest_at(overview, at))
+    rest = rest_of(overview.bubbles[at])
+    opened = pack_overview(tree, square, 2.0, :smallest_radius(5.0), :rest(rest))
     expect overview.bubbles[at].leaves == 1000 and opened.bubbles.size == 1001
     expect opened.bubbles[1..].all(
       bubble => bubble.kind is :leaf and overview.stand_in(bubble.id) == at

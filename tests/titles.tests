@@ -1,7 +1,7 @@
-import circles { Canvas, Chart, Circle, Id, Label, LabelSize, TitleError, Tree, View, root }
+import circles { Chart, Circle, Id, Label, LabelSize, TitleError, Tree, View, root }
+import ./helpers { box, canvas }
 import ./samples { Sample, flat_tree }
 
-const canvas = Canvas { width: 800.0, height: 600.0 }
 const tolerance = 1e-12 * 800.0
 const usual = LabelSize { width: 60.0, height: 14.0 }
 
@@ -27,8 +27,6 @@ fn group_titles(view: View) -> List<Label> {
   tree = food()
   food_chart().titles(view, 10.0, id => if tree.nodes[id].kind is :group { usual } else { none })
 }
-
-fn box(width: F64, height: F64) -> LabelSize { LabelSize { width, height } }
 
 fn is_at(label: Label?, x: F64, y: F64) -> Bool {
   label is some(found) and (found.x - x).abs() <= tolerance and (found.y - y).abs() <= tolerance

@@ -1,10 +1,8 @@
-import circles { Canvas, Chart, Tree, pack }
+import circles { Chart, Tree, pack }
 import random
-import ./padding { most_padding }
+import ./helpers { canvas, most_padding }
 import ./rules { circle_of, tolerance }
 import ./samples { Sample, flat_tree }
-
-const canvas = Canvas { width: 800.0, height: 600.0 }
 
 fn expect_same_circles(chart: Chart, other: Chart) {
   expect chart.circles.size == other.circles.size

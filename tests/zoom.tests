@@ -1,8 +1,7 @@
 import circles { Canvas, Circle, View, max_zoom, root }
+import ./helpers { canvas }
 import ./rules { circle_of, tolerance }
 import ./samples { Sample, flat_tree }
-
-const canvas = Canvas { width: 800.0, height: 600.0 }
 
 test "zooming to the root changes nothing" (sample: Sample) {
   expect circles.pack(sample.tree(), canvas, 1.0).zoom_to(root) == View {}
