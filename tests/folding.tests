@@ -1,7 +1,8 @@
-import circles { Canvas, Detail, Id, Tree, pack_overview, root }
-import ./folding_model { Asked, expect_overview, expect_split, nodes_within, split_tree, total_of }
-import ./helpers { canvas, ids_of, rest_of }
-import ./rules { children }
+import circles { Canvas, Tree, pack_overview, root }
+import ./folding_model {
+  Asked, Scope, expect_overview, expect_split, nodes_within, split_tree, total_of, whole_group,
+}
+import ./helpers { canvas, pick_group, rest_of }
 import ./samples { Sample, chain_of, flat_tree }
 
 type Levels = Int where 0 <= it <= 4
@@ -14,12 +15,6 @@ table Padding    | gap: F64 {
   wider_than_all | 1000.0
 }
 
-// Returns a group, which is the root for half of the picks.
-fn pick_group(tree: Tree, pick: u8) -> Id {
-  groups = ids_of(tree).filter(id => tree.nodes[id].kind is :group)
-  if pick % 2 == 0 { root } else { groups[Int(pick / 2) % groups.size] }
-}
-
 // Returns some node's total, since a member that's just at the cut-off is the hardest case.
 fn pick_total(tree: Tree, pick: u8) -> F64 { total_of(tree, Int(pick) % tree.nodes.size) }
 
@@ -28,7 +23,7 @@ test "any overview is folded by the rules" (sample: Sample, at: u8, cut: u8, lev
   (start, cut_off) = (pick_group(tree, at), each(1.0, 1.5) * pick_total(tree, cut))
   padding = each(0.0, 2.0)
   overview = pack_overview(tree, canvas, padding, :cut_off(cut_off), :group(start), levels)
-  asked = Asked { start, members: children(tree, start), cut_off, levels }
+  asked = Asked { start: whole_group(tree, start), cut_off, levels }
   expect_overview(tree, asked, padding, overview)
 }
 
@@ -40,8 +35,8 @@ test "any rest circle can be opened, and so can one inside it" (sample: Sample, 
     rest = rest_of(bubble)
     cut_off = total_of(tree, rest.members[Int(cut) % rest.members.size])
     opened = pack_overview(tree, canvas, 2.0, :cut_off(cut_off), :rest(rest))
-    asked = Asked { start: bubble.id, members: rest.members, cut_off, levels: none }
-    expect_overview(tree, asked, 2.0, opened)
+    start = Scope { group: bubble.id, members: rest.members }
+    expect_overview(tree, Asked { start, cut_off, levels: none }, 2.0, opened)
     expect (opened.bubbles[0].total, opened.bubbles[0].leaves) == (bubble.total, bubble.leaves)
     overview = opened
   }
@@ -60,18 +55,18 @@ test "a chosen cut-off serves, and neither the lowest nor the next lower does" (
   chosen = pack_overview(tree, canvas, gap, :smallest_radius(F64(radius)), :group(start), levels)
   totals = nodes_within(tree, [start]).map(id => total_of(tree, id))
   var lower = totals.filter(total => total < chosen.cut_off)
-  members = children(tree, start)
+  scope = whole_group(tree, start)
   if chosen.cut_off == F64.infinity() and chosen.bubbles.size > 1 {
     expect levels != 0
-    expect_split(tree, start, members, gap, chosen)
+    expect_split(tree, scope, gap, chosen)
 
     // It stands in for a cut-off that closes the start, which is one above every member's total.
-    lower.retain(total => members.any(id => total_of(tree, id) >= total))
+    lower.retain(total => scope.members.any(id => total_of(tree, id) >= total))
   } else {
     expect chosen
       == pack_overview(tree, canvas, gap, :cut_off(chosen.cut_off), :group(start), levels)
     if chosen.bubbles.size == 1 and levels != 0 {
-      expect circles.pack(split_tree(tree, start, members), canvas, gap) fails :too_crowded(_)
+      expect circles.pack(split_tree(tree, scope), canvas, gap) fails :too_crowded(_)
     }
   }
 
@@ -95,24 +90,6 @@ test "a chosen cut-off serves, and neither the lowest nor the next lower does" (
   expect finer.chart.unit_radius * cut_off.sqrt() < F64(radius)
 }
 
-test "any start is split by the rules, and so is a rest circle of that split" (
-  sample: Sample,
-  at: u8,
-  pick: u8,
-) {
-  // No circle on this canvas has such a radius, so no cut-off serves but infinity.
-  detail: Detail = :smallest_radius(301.0)
-  (tree, padding) = (sample.tree(), each(0.0, 20.0))
-  start = pick_group(tree, at)
-  if total_of(tree, start) == 0.0 { return }
-  overview = pack_overview(tree, canvas, padding, detail, :group(start))
-  expect_split(tree, start, children(tree, start), padding, overview)
-
-  :rest(rest) = overview.bubbles[Int(pick) % overview.bubbles.size].kind else return
-  opened = pack_overview(tree, canvas, padding, detail, :rest(rest))
-  expect_split(tree, start, rest.members, padding, opened)
-}
-
 test "with nothing folded, an overview has the plain chart's circles" (sample: Sample) {
   tree = sample.tree()
   overview = pack_overview(tree, canvas, 2.0, :cut_off(0.0))
@@ -127,7 +104,7 @@ test "an overview keeps the rules at the limits of weights and canvases" {
   side = each(1e-30, 1e30)
   (cut_off, padding) = (each(2.0, 5.0) * weight, each(0.0, 0.01) * side)
   overview = pack_overview(tree, Canvas { width: side, height: side }, padding, :cut_off(cut_off))
-  asked = Asked { start: root, members: [1, 2, 3, 4], cut_off, levels: none }
+  asked = Asked { start: whole_group(tree, root), cut_off, levels: none }
   expect_overview(tree, asked, padding, overview)
 }
 

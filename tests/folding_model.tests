@@ -6,9 +6,16 @@ import ./helpers { ids_of }
 import ./rules { children, expect_rules }
 import ./samples { flat_tree }
 
-// What an overview should show. `members` are those of the start that count, which is all of its
-// children unless it's a rest circle.
-pub data Asked { start: Id, members: List<Id>, cut_off: F64, levels: Int? }
+// An overview's start. `members` are those of the group that count, which is all of its children
+// unless it's a rest circle.
+pub data Scope { group: Id, members: List<Id> }
+
+pub fn whole_group(tree: Tree, group: Id) -> Scope {
+  Scope { group, members: children(tree, group) }
+}
+
+// What an overview should show at a given cut-off.
+pub data Asked { start: Scope, cut_off: F64, levels: Int? }
 
 pub fn total_of(tree: Tree, id: Id) -> F64 {
   match tree.nodes[id].kind {
@@ -38,7 +45,7 @@ fn circles_of(tree: Tree, asked: Asked, id: Id, depth: Int) -> List<Expected> {
     return [Expected { form: :leaf, id, group, total: weight, leaves: 1, stands_for: [id] }]
   }
 
-  listed = if depth == 0 { asked.members } else { children(tree, id) }
+  listed = if depth == 0 { asked.start.members } else { children(tree, id) }
   members = listed.filter(member => total_of(tree, member) > 0.0)
   if members.is_empty() { return [] }
 
@@ -66,10 +73,10 @@ fn hiding(tree: Tree, members: [Id], form: Form, id: Id, group: Id?) -> Expected
 }
 
 // Returns the circles of a start that's split, in their order.
-fn split_circles(tree: Tree, start: Id, listed: [Id]) -> List<Expected> {
-  members = listed.filter(member => total_of(tree, member) > 0.0)
-  whole = hiding(tree, members, :open, start, none)
-  var found: List<Expected> = [Expected { ..whole, stands_for: [start] }]
+fn split_circles(tree: Tree, start: Scope) -> List<Expected> {
+  members = start.members.filter(member => total_of(tree, member) > 0.0)
+  whole = hiding(tree, members, :open, start.group, none)
+  var found: List<Expected> = [Expected { ..whole, stands_for: [start.group] }]
 
   // Dealing the members out like cards gives lengths that differ by one at most, the longer first.
   var lengths = [0; 10], left = copy members
@@ -79,15 +86,10 @@ fn split_circles(tree: Tree, start: Id, listed: [Id]) -> List<Expected> {
     left.remove_range(0, length)
     found.push(
       if length > 1 {
-        hiding(tree, run, :rest(run), start, start)
+        hiding(tree, run, :rest(run), start.group, start.group)
       } else {
-        hiding(
-          tree,
-          run,
-          if tree.nodes[run[0]].kind is :group { :closed } else { :leaf },
-          run[0],
-          start,
-        )
+        form: Form = if tree.nodes[run[0]].kind is :group { :closed } else { :leaf }
+        hiding(tree, run, form, run[0], start.group)
       }
     )
   }
@@ -96,18 +98,18 @@ fn split_circles(tree: Tree, start: Id, listed: [Id]) -> List<Expected> {
 }
 
 // Returns a tree whose plain chart needs as much room as the split does.
-pub fn split_tree(tree: Tree, start: Id, members: [Id]) -> Tree {
-  flat_tree(split_circles(tree, start, members)[1..].map(circle => circle.total))
+pub fn split_tree(tree: Tree, start: Scope) -> Tree {
+  flat_tree(split_circles(tree, start)[1..].map(circle => circle.total))
 }
 
 pub fn expect_overview(tree: Tree, asked: Asked, padding: F64, overview: Overview) {
-  expected = circles_of(tree, asked, asked.start, 0).sorted_by(circle => circle.id)
+  expected = circles_of(tree, asked, asked.start.group, 0).sorted_by(circle => circle.id)
   expect_circles(tree, expected, padding, overview)
   expect overview.cut_off == asked.cut_off
 }
 
-pub fn expect_split(tree: Tree, start: Id, members: [Id], padding: F64, overview: Overview) {
-  expect_circles(tree, split_circles(tree, start, members), padding, overview)
+pub fn expect_split(tree: Tree, start: Scope, padding: F64, overview: Overview) {
+  expect_circles(tree, split_circles(tree, start), padding, overview)
   expect overview.cut_off == F64.infinity()
 }
 

@@ -2,7 +2,7 @@ import circles {
   Bubble, Canvas, Circle, Id, LabelSize, Node, Overview, Start, Tree, View, pack_overview, root,
 }
 import ./helpers { canvas, rest_of, square }
-import ./samples { chain_of, flat_tree }
+import ./samples { flat_tree }
 
 const whole = Circle { x: 400.0, y: 300.0, radius: 300.0 }
 
@@ -224,17 +224,6 @@ test "a smallest radius folds a crowd that doesn't fit" {
   expect overview.cut_off == 90_000.0 and giant.kind is :leaf
   expect rest_of(crowd).members.size == 10_000 and crowd.leaves == 10_000
   expect is_near(3.0 * crowd.circle.radius, giant.circle.radius)
-}
-
-test "a smallest radius splits a start that's too deep for the padding, unless levels cut it short" {
-  (tree, _) = chain_of(200)
-  split = pack_overview(tree, canvas, 4.0, :smallest_radius(3.0))
-  expect split.cut_off == F64.infinity()
-  expect split.bubbles.map(bubble => (bubble.id, bubble.kind)) == [(root, :open), (1, :closed)]
-
-  shallow = pack_overview(tree, canvas, 4.0, :smallest_radius(3.0), levels: 3)
-  expect shallow.cut_off == 1.0
-  expect shallow.bubbles.map(bubble => bubble.kind) == [:open, :open, :open, :closed]
 }
 
 test "the start's own total is a candidate, and a radius that's just met is enough" {

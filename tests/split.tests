@@ -1,8 +1,7 @@
-import circles { Canvas, Tree, pack_overview, root }
-import ./folding_model { expect_split }
-import ./helpers { canvas, rest_of, square }
-import ./rules { children }
-import ./samples { flat_tree }
+import circles { Canvas, Detail, Tree, pack_overview, root }
+import ./folding_model { Scope, expect_split, total_of, whole_group }
+import ./helpers { canvas, pick_group, rest_of, square }
+import ./samples { Sample, chain_of, flat_tree }
 
 test "a crowd with no room is split into ten rest circles, which can be opened" {
   tree = flat_tree(List.filled_by(70_000, i => F64(i + 1)))
@@ -77,6 +76,35 @@ test "a crowd of equal leaves is split too" {
   }
 }
 
+test "a smallest radius splits a start that's too deep for the padding, unless levels cut it short" {
+  (tree, _) = chain_of(200)
+  split = pack_overview(tree, canvas, 4.0, :smallest_radius(3.0))
+  expect split.cut_off == F64.infinity()
+  expect split.bubbles.map(bubble => (bubble.id, bubble.kind)) == [(root, :open), (1, :closed)]
+
+  shallow = pack_overview(tree, canvas, 4.0, :smallest_radius(3.0), levels: 3)
+  expect shallow.cut_off == 1.0
+  expect shallow.bubbles.map(bubble => bubble.kind) == [:open, :open, :open, :closed]
+}
+
+test "any start is split by the rules, and so is a rest circle of that split" (
+  sample: Sample,
+  at: u8,
+  pick: u8,
+) {
+  // No circle on this canvas has such a radius, so no cut-off serves but infinity.
+  detail: Detail = :smallest_radius(301.0)
+  (tree, padding) = (sample.tree(), each(0.0, 20.0))
+  start = pick_group(tree, at)
+  if total_of(tree, start) == 0.0 { return }
+  overview = pack_overview(tree, canvas, padding, detail, :group(start))
+  expect_split(tree, whole_group(tree, start), padding, overview)
+
+  :rest(rest) = overview.bubbles[Int(pick) % overview.bubbles.size].kind else return
+  opened = pack_overview(tree, canvas, padding, detail, :rest(rest))
+  expect_split(tree, Scope { group: start, members: rest.members }, padding, opened)
+}
+
 test "a split keeps the rules at the limits of weights and canvases" {
   weight = each(5e-324, 1.0, F64.max_value() / 16.0)
   tree = flat_tree(List.filled(13, weight))
@@ -84,5 +112,5 @@ test "a split keeps the rules at the limits of weights and canvases" {
   padding = each(0.0, 0.1) * side
   overview =
     pack_overview(tree, Canvas { width: side, height: side }, padding, :smallest_radius(side))
-  expect_split(tree, root, children(tree, root), padding, overview)
+  expect_split(tree, whole_group(tree, root), padding, overview)
 }
