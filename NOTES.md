@@ -17,7 +17,8 @@ These hold for plain charts and for overviews, split or not, unless a rule names
 9. Weights in exactly the same proportions give the same plain chart.
 
 ## Other rules that a user would notice
-### Charts
+### Trees and charts
+- A leaf that has both a bad weight and a bad parent is refused for its weight.
 - The same tree, canvas and padding always give the same chart.
 - Padding that's too crowded for the smallest leaves is refused without trying larger ones, so a chart's own `padding` may be refused if it's asked for.
 - The search for a scale stops at the first rearrangement that it closes in on. With a padding near the most that fits, leaves have had a fifth of the radius that one more unit of padding gives them.

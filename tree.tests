@@ -21,6 +21,18 @@ test "a weight that's negative or not finite is refused" {
   expect tree.nodes.size == 1
 }
 
+fn refusal_under_a_leaf(weight: F64) -> Text {
+  var tree = Tree.new("food")
+  bread = tree.add_leaf(root, "bread", 1e308)
+  _ = tree.add_leaf(bread, "crust", weight) catch error { return "{error}" }
+  panic("it should have been refused")
+}
+
+test "a refusal says what's wrong, and names a bad weight before a bad parent" {
+  expect refusal_under_a_leaf(1.0) == "1 isn't the id of a group in this tree"
+  expect refusal_under_a_leaf(-1.0) == "a weight has to be finite and not negative, but this is -1"
+}
+
 test "a group has weight only if a leaf somewhere below it does" {
   var tree = Tree.new("food")
   fruit = tree.add_group(root, "fruit")

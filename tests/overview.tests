@@ -1,8 +1,9 @@
 import circles {
-  Bubble, Canvas, Circle, Id, LabelSize, Node, Overview, Start, Tree, View, pack_overview, root,
+  Bubble, Canvas, Circle, Detail, Id, LabelSize, Node, Overview, Start, Tree, View, pack_overview,
+  root,
 }
 import ./helpers { canvas, rest_of, square }
-import ./samples { flat_tree }
+import ./samples { add_flat_group, flat_tree }
 
 const whole = Circle { x: 400.0, y: 300.0, radius: 300.0 }
 
@@ -80,6 +81,17 @@ test "a small group goes into a rest circle" {
   expect is_near(radius_for(overview, "a2"), 2.0 / 3.0 * radius_for(overview, "a1"))
 }
 
+test "a group whose total rounds up to the cut-off isn't small" {
+  var tree = Tree.new("root")
+  group = add_flat_group(edit tree, [0.1, 0.2])
+  for weight in [0.3, 0.05, 1.0] { tree.add_leaf(root, "leaf", weight) }
+
+  overview = pack_overview(tree, canvas, 0.0, :cut_off(0.30000000000000004))
+  [start, rest, closed, leaf] = overview.bubbles else panic("there should be four circles")
+  expect (start.id, start.kind) == (root, :open) and rest_of(rest).members == [4, 5]
+  expect (closed.id, closed.kind) == (group, :closed) and (leaf.id, leaf.kind) == (6, :leaf)
+}
+
 test "a rest circle can be zoomed to and labeled" {
   overview = pack_overview(letters(), canvas, 4.0, :cut_off(11.0))
   at = position(overview, "a2")
@@ -125,6 +137,20 @@ test "a rest circle opens as its group with only those members" {
     == ["root open 14/4", "root rest(d e) 4/2", "B open 10/2", "b1 leaf 5/1", "b2 leaf 5/1"]
   expect overview.bubbles[0].circle == whole and overview.stand_in(root) == 0
   expect overview.stand_in(id_of("a1")) is none
+}
+
+test "a rest circle has its group's id, but starting from that id opens the whole group" {
+  tree = flat_tree([8.0, 1.0, 1.0])
+  bubble = pack_overview(tree, canvas, 0.0, :cut_off(2.0)).bubbles[1]
+  expect bubble.id == root
+
+  opened = pack_overview(tree, canvas, 0.0, :cut_off(1.0), :rest(rest_of(bubble)))
+  [start, first, second] = opened.bubbles else panic("there should be three circles")
+  expect (start.id, start.total) == (root, 2.0)
+  expect [first, second].all(leaf => leaf.kind is :leaf and is_near(leaf.circle.radius, 150.0))
+
+  group = pack_overview(tree, canvas, 0.0, :cut_off(1.0), :group(bubble.id))
+  expect group.bubbles.size == 4 and group.bubbles[0].total == 10.0
 }
 
 test "a rest circle is closed at the cut-off that made it" {
@@ -261,8 +287,13 @@ test "a rest circle is placed before a sibling of its own size" {
   expect rest.kind is :rest(_) and is_near(rest.circle.x, 250.0) and is_near(leaf.circle.x, 550.0)
 }
 
-fn refusal(detail: circles.Detail, levels: Int? = none) -> Text {
-  _ = pack_overview(letters(), canvas, 4.0, detail, levels: levels) catch error { return "{error}" }
+fn refusal(
+  detail: Detail,
+  levels: Int? = none,
+  start: Start = :group(root),
+  tree: Tree = letters(),
+) -> Text {
+  _ = pack_overview(tree, canvas, 4.0, detail, start, levels) catch error { return "{error}" }
   panic("it should have been refused")
 }
 
@@ -271,4 +302,29 @@ test "a refusal says what's wrong, with its number" {
   expect refusal(:smallest_radius(-2.0))
     == "a radius has to be finite and not negative, but it's -2"
   expect refusal(:cut_off(1.0), -3) == "the number of levels can't be negative, but it's -3"
+  expect refusal(:cut_off(1.0), start: :group(id_of("d")))
+    == "the start has to be a group or a rest circle of this tree"
+  expect refusal(:cut_off(1.0), tree: flat_tree([1e308, 1e308]))
+    == "the weights within the start add up to more than a float can hold"
+}
+
+test "a request with several faults is refused for the first of them" {
+  tree = flat_tree([1e308, 1e308])
+  (thin, leaf) = (Canvas { ..canvas, width: 0.0 }, Start.group(1))
+  (bad, good) = each<(Detail, Detail)>(
+    (:cut_off(-1.0), :cut_off(1.0)),
+    (:smallest_radius(-1.0), :smallest_radius(1.0)),
+  )
+
+  expect pack_overview(tree, thin, -1.0, bad, leaf, -1) fails :bad_canvas(_)
+  expect pack_overview(tree, canvas, -1.0, bad, leaf, -1) fails :bad_padding(_)
+  match bad {
+    :cut_off(_) => expect pack_overview(tree, canvas, 4.0, bad, leaf, -1) fails :bad_cut_off(_)
+    :smallest_radius(_) =>
+      expect pack_overview(tree, canvas, 4.0, bad, leaf, -1) fails :bad_radius(_)
+  }
+
+  expect pack_overview(tree, canvas, 4.0, good, leaf, -1) fails :bad_levels(_)
+  expect pack_overview(tree, canvas, 4.0, good, leaf, 1) fails :bad_start
+  expect pack_overview(tree, canvas, 4.0, good, :group(root), 1) fails :total_overflows
 }

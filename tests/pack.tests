@@ -109,6 +109,11 @@ test "a canvas with no room, or no end, is refused" {
   expect circles.pack(flat_tree([1.0]), Canvas { ..canvas, height: side }) fails :bad_canvas(_)
 }
 
+test "a bad canvas is named before a bad padding" {
+  thin = Canvas { ..canvas, width: 0.0 }
+  expect circles.pack(flat_tree([1e308, 1e308]), thin, -1.0) fails :bad_canvas(_)
+}
+
 fn refusal(size: Canvas, padding: F64) -> Text {
   _ = circles.pack(flat_tree([1.0]), size, padding) catch error { return "{error}" }
   panic("it should have been refused")

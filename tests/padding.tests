@@ -10,6 +10,14 @@ test "padding is in the canvas's units, between leaves and inside the rim" {
   expect (circle_of(chart, 1).radius - 120.0).abs() <= 0.03
 }
 
+test "a padded chart of five leaves has these places, this scale and this gap" {
+  chart = circles.pack(flat_tree([3.0, 2.0, 1.0, 1.0, 1.0]), canvas, 4.0)
+  leaves = [1, 2, 3, 4, 5].map(id => circle_of(chart, id))
+  expect leaves.map(leaf => "{leaf.x.to_fixed(2)}, {leaf.y.to_fixed(2)}")
+    == ["315.11, 266.36", "576.94, 266.36", "467.40, 435.89", "467.40, 96.84", "309.95, 494.19"]
+  expect chart.unit_radius.to_fixed(2) == "81.95" and chart.padding.to_fixed(4) == "4.0014"
+}
+
 test "any tree's padded chart keeps the rules" (sample: Sample) {
   tree = sample.tree()
   padding = each(0.1, 2.0)

@@ -42,6 +42,13 @@ pub fn flat_tree(weights: [F64]) -> Tree {
   tree
 }
 
+// Adds a group of these leaves to the root.
+pub fn add_flat_group(edit tree: Tree, weights: [F64]) -> ignorable Id {
+  group = tree.add_group(root, "group")
+  for weight in weights { tree.add_leaf(group, "leaf", weight) }
+  group
+}
+
 // Returns a chain of nested groups, and the id of the leaf of weight 1 in the deepest.
 pub fn chain_of(groups: Int) -> (Tree, Id) {
   var tree = Tree.new("root"), group = root

@@ -1,7 +1,8 @@
 import circles { Canvas, Detail, Tree, pack_overview, root }
 import ./folding_model { Scope, expect_split, total_of, whole_group }
 import ./helpers { canvas, pick_group, rest_of, square }
-import ./samples { Sample, chain_of, flat_tree }
+import ./rules { children }
+import ./samples { Sample, add_flat_group, chain_of, flat_tree }
 
 test "a crowd with no room is split into ten rest circles, which can be opened" {
   tree = flat_tree(List.filled_by(70_000, i => F64(i + 1)))
@@ -53,6 +54,41 @@ test "the longer runs come first, and a member with no weight is in none" {
   expect opened.cut_off == 1.0
   expect opened.bubbles.map(bubble => (bubble.id, bubble.kind))
     == [(0, :open), (4, :leaf), (5, :leaf)]
+}
+
+test "a run can hold groups as well as leaves, and opens as a split of its own" {
+  var tree = Tree.new("root")
+  a = add_flat_group(edit tree, [1.0, 2.0])
+  four = tree.add_leaf(root, "leaf", 4.0)
+  weightless = add_flat_group(edit tree, [0.0])
+  five = tree.add_leaf(root, "leaf", 5.0)
+  six = tree.add_leaf(root, "leaf", 6.0)
+  b = add_flat_group(edit tree, [3.0, 4.0])
+  for _ in 0..7 { tree.add_leaf(root, "leaf", 1.0) }
+
+  overview = pack_overview(tree, canvas, 4.0, :smallest_radius(301.0))
+  [start, first, second, closed, ..] = overview.bubbles else panic("the root should be split")
+  expect overview.bubbles.size == 11 and (start.id, start.kind) == (root, :open)
+  expect rest_of(first).members == [a, four] and (first.total, first.leaves) == (7.0, 3)
+  expect rest_of(second).members == [five, six] and (second.total, second.leaves) == (11.0, 2)
+  expect (closed.id, closed.kind, closed.total, closed.leaves) == (b, :closed, 7.0, 2)
+  expect overview.bubbles[4..].all(bubble => bubble.kind is :leaf and bubble.total == 1.0)
+  expect children(tree, a).map(leaf => overview.stand_in(leaf)) == [1, 1]
+  expect overview.stand_in(weightless) is none
+
+  opened = pack_overview(tree, canvas, 4.0, :smallest_radius(301.0), :rest(rest_of(first)))
+  expect opened.cut_off == F64.infinity()
+  expect opened.bubbles.map(bubble => (bubble.id, bubble.kind))
+    == [(root, :open), (a, :closed), (four, :leaf)]
+}
+
+test "a split of ten equal leaves has room for a padding of 109, but not 110" {
+  tree = flat_tree(List.filled(10, 1.0))
+  expect pack_overview(tree, canvas, 109.0, :smallest_radius(100.0)).bubbles.size == 11
+
+  closed = pack_overview(tree, canvas, 110.0, :smallest_radius(100.0))
+  expect closed.bubbles.map(bubble => (bubble.id, bubble.kind)) == [(root, :closed)]
+  expect closed.cut_off == 10.0
 }
 
 test "a start stays closed if there's no level to spare, or the padding doesn't fit its split" {
