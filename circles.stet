@@ -2,7 +2,7 @@
 
 pub module
 
-part overview, titles, zoom_proofs
+part canvas, overview, titles, zoom_proofs
 
 import ./checks/spacing {
   are_spaced, is_inside, is_well_spaced, members_are_inside, siblings_are_apart,
@@ -25,15 +25,8 @@ pub type Circle = geometry.Circle
 // The id of the group that every tree starts with.
 pub const root: Id = trees.root
 
-// The limits on a canvas's sides keep the squares of lengths well inside the range of a float.
-const shortest_side = 1e-30
-const longest_side = 1e30
-
 // Past this magnification, the rounding in a circle's center would move it by whole pixels.
 pub const max_zoom = 1e12
-
-// A canvas runs from (0, 0) to (width, height), in any unit.
-pub data Canvas { width: F64, height: F64 }
 
 pub type Chart {
   pub readonly canvas: Canvas,
@@ -71,13 +64,12 @@ PackError is Shown {
 pub fn pack(tree: Tree, canvas: Canvas, padding: F64 = 0.0) -> Chart fails PackError {
   // Siblings keep the padding between them, and every circle keeps it from its group's rim. The
   // packing isn't proved to do so. Its answer is checked, and a wrong one panics.
-  spec side = max(canvas.width, canvas.height)
   claim if succeeds {
-    siblings_are_apart(tree, result.circles, result.padding, side)
+    siblings_are_apart(tree, result.circles, result.padding, canvas.side())
   }
 
   claim if succeeds {
-    members_are_inside(tree, result.circles, result.padding, side)
+    members_are_inside(tree, result.circles, result.padding, canvas.side())
   }
 
   claim if succeeds { result.padding >= padding and result.padding.is_finite() }
@@ -143,8 +135,7 @@ pub fn pack(tree: Tree, canvas: Canvas, padding: F64 = 0.0) -> Chart fails PackE
     "deep recursion",
   ]
 
-  if not canvas.is_valid() { fail :bad_canvas(canvas) }
-  if not (padding.is_finite() and padding >= 0.0) { fail :bad_padding(padding) }
+  check_canvas_and_padding(canvas, padding)
 
   has_weight = tree.has_weight_by_id()
   if not has_weight[root] {
@@ -160,12 +151,17 @@ pub fn pack(tree: Tree, canvas: Canvas, padding: F64 = 0.0) -> Chart fails PackE
     bad_packing("has no usable scale")
   }
 
-  if not canvas.holds_all(circles) { bad_packing("left a circle off the canvas") }
-  if not is_well_spaced(tree, circles, gap, max(canvas.width, canvas.height)) {
+  if not canvas.contains_circles(circles) { bad_packing("left a circle off the canvas") }
+  if not is_well_spaced(tree, circles, gap, canvas.longer_side()) {
     bad_packing("left a circle too close to a sibling, or to its group's rim")
   }
 
   Chart { canvas, circles, unit_radius, padding: gap }
+}
+
+fn check_canvas_and_padding(canvas: Canvas, padding: F64) fails PackError {
+  if not canvas.is_valid() { fail :bad_canvas(canvas) }
+  if not (padding.is_finite() and padding >= 0.0) { fail :bad_padding(padding) }
 }
 
 fn bad_packing(fault: Str) -> never { panic("the packing {fault}") }
@@ -209,7 +205,7 @@ fn scale_to_fit(
         y = min(max(outer.y + factor * inner.y, radius), canvas.height - radius)
         Circle { x, y, radius }
       } else {
-        Circle { x: canvas.width / 2.0, y: canvas.height / 2.0, radius: canvas.inner_radius() }
+        canvas.inner_circle()
       }
     )
   }
@@ -244,9 +240,9 @@ pub fn Chart.zoom_to(self, id: Id) -> View? {
 
   focus = try (try @circles.get(id))
   proof lies_near_canvas(focus, @canvas)
-  scale = magnification(focus.radius, min(@canvas.width, @canvas.height))
-  proof centering_is_close(focus.x, @canvas.width, max(@canvas.width, @canvas.height), scale)
-  proof centering_is_close(focus.y, @canvas.height, max(@canvas.width, @canvas.height), scale)
+  scale = magnification(focus.radius, @canvas.shorter_side())
+  proof centering_is_close(focus.x, @canvas.width, @canvas.side(), scale)
+  proof centering_is_close(focus.y, @canvas.height, @canvas.side(), scale)
   View {
     scale,
     shift_x: @canvas.width / 2.0 - scale * focus.x,
@@ -329,29 +325,6 @@ fn Canvas.holds(self, label: Label) -> Bool {
     and label.y + half_height <= @height
 }
 
-fn Canvas.holds_all(self, circles: [Circle?]) -> Bool {
-  claim result == every slot in circles {
-    if slot is some(circle) { is_on_canvas(circle, self) }
-  }
-
-  margin = 1e-12 * max(@width, @height)
-  circles.all(slot => {
-    circle = slot else return true
-    0.0 <= circle.radius <= min(@width, @height)
-      and circle.x - circle.radius >= -margin
-      and circle.y - circle.radius >= -margin
-      and circle.x + circle.radius <= @width + margin
-      and circle.y + circle.radius <= @height + margin
-  })
-}
-
-fn Canvas.is_valid(self) -> Bool {
-  shortest_side <= @width <= longest_side and shortest_side <= @height <= longest_side
-}
-
-// Returns the radius of the largest circle that fits.
-fn Canvas.inner_radius(self) -> F64 { min(@width, @height) / 2.0 }
-
 internal spec fn is_to_scale(slot: Circle?, node: Node, unit_radius: F64) -> Bool {
   if slot is some(circle) and node.kind is :leaf(weight) {
     identical(circle.radius, unit_radius * weight.sqrt())
@@ -360,22 +333,9 @@ internal spec fn is_to_scale(slot: Circle?, node: Node, unit_radius: F64) -> Boo
   }
 }
 
-// No part of the circle is past an edge by more than the tolerance, so its numbers are all finite.
-// The limit on its radius matters for a canvas that's thinner than the tolerance.
-spec fn is_on_canvas(circle: Circle, canvas: Canvas) -> Bool {
-  tolerance = 1e-12 * max(canvas.width, canvas.height)
-  (left, right) = (circle.x - circle.radius, circle.x + circle.radius)
-  (top, bottom) = (circle.y - circle.radius, circle.y + circle.radius)
-  0.0 <= circle.radius <= min(canvas.width, canvas.height)
-    and left >= -tolerance
-    and right <= canvas.width + tolerance
-    and top >= -tolerance
-    and bottom <= canvas.height + tolerance
-}
-
 // The view shows the circle in the middle of the canvas, to within the magnified tolerance.
 pub spec fn is_centered(view: View, circle: Circle, canvas: Canvas) -> Bool {
-  tolerance = 2e-15 * max(canvas.width, canvas.height) * max(view.scale, 1.0)
+  tolerance = 2e-15 * canvas.side() * max(view.scale, 1.0)
   shown = view.apply(circle)
   (shown.x - canvas.width / 2.0).abs() <= tolerance
     and (shown.y - canvas.height / 2.0).abs() <= tolerance
@@ -387,12 +347,6 @@ pub spec fn is_as_large_as_fits(view: View, circle: Circle, canvas: Canvas) -> B
   0.0 < view.scale <= 1e12
     and diameter <= side * (1.0 + 1e-12)
     and (diameter >= side * (1.0 - 1e-12) or view.scale == 1e12)
-}
-
-spec fn fills(circle: Circle, canvas: Canvas) -> Bool {
-  identical(circle.x, canvas.width / 2.0)
-    and identical(circle.y, canvas.height / 2.0)
-    and identical(circle.radius, min(canvas.width, canvas.height) / 2.0)
 }
 
 // The label is centered in its node's circle, and its corners are no farther out than the rim.

@@ -11,5 +11,5 @@ test "rounding doesn't carry a deep circle past any edge of the canvas" {
   }
 
   (placed, _) = scale_to_fit(tree, tree.has_weight_by_id(), arrangement, canvas)
-  expect canvas.holds_all(placed)
+  expect canvas.contains_circles(placed)
 }

@@ -44,7 +44,7 @@ pub type Overview {
     if bubble.parent is some(parent) {
       parent < at
         and @bubbles[parent].kind is :open
-        and is_inside(bubble.circle, @bubbles[parent].circle, @chart.padding, @chart.side())
+        and is_inside(bubble.circle, @bubbles[parent].circle, @chart.padding, @chart.canvas.side())
     } else {
       at == 0 and fills(bubble.circle, @chart.canvas)
     }
@@ -53,7 +53,7 @@ pub type Overview {
   claim every i, a in @bubbles {
     every j, b in @bubbles {
       if i != j and a.parent is some(parent) and b.parent == parent {
-        are_spaced(a.circle, b.circle, @chart.padding, @chart.side())
+        are_spaced(a.circle, b.circle, @chart.padding, @chart.canvas.side())
       }
     }
   }
@@ -138,8 +138,7 @@ pub fn pack_overview(
   claim if fails :too_crowded(most) { detail is :cut_off(_) and most < padding and padding > 0.0 }
   claim terminates
 
-  if not canvas.is_valid() { fail PackError.bad_canvas(canvas) }
-  if not (padding.is_finite() and padding >= 0.0) { fail PackError.bad_padding(padding) }
+  check_canvas_and_padding(canvas, padding)
   if detail is :cut_off(weight) and not weight >= 0.0 { fail OverviewError.bad_cut_off(weight) }
   if detail is :smallest_radius(radius) and not (radius.is_finite() and radius >= 0.0) {
     fail OverviewError.bad_radius(radius)
@@ -295,7 +294,7 @@ fn pack_pieces(pieces: [Piece], canvas: Canvas, padding: F64) -> Chart fails Pac
       if result.circles[at] is some(circle) {
         if piece.parent is some(parent) {
           result.circles[parent] is some(group)
-            and is_inside(circle, group, result.padding, result.side())
+            and is_inside(circle, group, result.padding, canvas.side())
         } else {
           fills(circle, canvas)
         }
@@ -311,7 +310,7 @@ fn pack_pieces(pieces: [Piece], canvas: Canvas, padding: F64) -> Chart fails Pac
             and pieces[j].parent == parent
             and one is some(a)
             and other is some(b) {
-          are_spaced(a, b, result.padding, result.side())
+          are_spaced(a, b, result.padding, canvas.side())
         }
       }
     }
@@ -330,7 +329,7 @@ fn pack_pieces(pieces: [Piece], canvas: Canvas, padding: F64) -> Chart fails Pac
   // A closed start has no gaps, so any padding fits.
   if start.kind.is_solid() {
     prove if pieces.size > 1 { pieces[1].parent == 0 }
-    circle = Circle { x: canvas.width / 2.0, y: canvas.height / 2.0, radius: canvas.inner_radius() }
+    circle = canvas.inner_circle()
     unit_radius = circle.radius / start.total.sqrt()
     return Chart { canvas, circles: [circle], unit_radius, padding }
   }
@@ -420,6 +419,3 @@ spec fn is_sized_by(circle: Circle, total: F64, at: Size, unit_radius: F64) -> B
     identical(circle.radius, unit_radius * total.sqrt())
   }
 }
-
-// Returns the canvas's longer side, which the tolerance is a share of.
-spec fn Chart.side(self) -> F64 { max(@canvas.width, @canvas.height) }

@@ -4,9 +4,7 @@ part of circles
 
 proof fn lies_near_canvas(circle: Circle, canvas: Canvas) {
   require canvas.is_valid(), is_on_canvas(circle, canvas)
-
-  spec side = max(canvas.width, canvas.height)
-  claim circle.x.abs() <= 2.0 * side and circle.y.abs() <= 2.0 * side
+  claim circle.x.abs() <= 2.0 * canvas.side() and circle.y.abs() <= 2.0 * canvas.side()
 }
 
 proof fn centering_is_close(at: F64, length: F64, side: F64, scale: F64) {
