@@ -2,7 +2,8 @@
 
 pub module
 
-part canvas, overview, titles, zoom_proofs
+part canvas, titles, zoom_proofs
+part overview, overview/layout, overview/rules, overview/search
 
 import ./checks/spacing {
   are_spaced, is_inside, is_well_spaced, members_are_inside, siblings_are_apart,

@@ -72,9 +72,6 @@ Overview is Equal
 // a node that has no weight or is outside the start.
 pub fn Overview.stand_in(self, id: Id) -> Size? { try @stand_ins.get(id) }
 
-// The start has weight, and nothing is drawn inside it.
-fn Overview.is_closed(self) -> Bool { @bubbles.first() is some(start) and start.kind.is_solid() }
-
 pub type OverviewError =
   | bad_start
   | bad_levels(Int)
@@ -161,261 +158,5 @@ pub fn pack_overview(
         chosen
       }
     }
-  }
-}
-
-// What stays the same while cut-offs are tried.
-type Request { outline: Outline, canvas: Canvas, padding: F64, levels: Int? }
-  claim @canvas.is_valid() and @padding >= 0.0 and @padding.is_finite()
-
-// Returns the overview at a cut-off that serves, where the next lower one doesn't.
-fn Request.overview_down_to(self, tree: Tree, radius: F64) -> Overview {
-  proved require @outline.suits(tree)
-  claim @is_met_by(tree, result) and result.serves(radius)
-
-  // Solid circles can't cover more than the start does, so no leaf is larger than its share of that
-  // area. This spares a large tree its most costly packings. The 1% is far more than any rounding.
-  most_unit_radius = 1.01 * @canvas.inner_radius() / @outline.total().sqrt()
-  candidates = @outline.distinct_totals().filter(total => most_unit_radius * total.sqrt() >= radius)
-
-  var best = @overview_at(tree, F64.infinity()) catch _ { bad_packing("refused a closed start") }
-
-  // The lowest is tried first. After that, the one below `low` doesn't serve, and the one at `high`
-  // does, with infinity past the end. Those between needn't be in any pattern.
-  var low = 0, high = candidates.size
-  while low < high {
-    // `best` is only ever replaced by another overview that serves.
-    invariant @is_met_by(tree, best) and best.serves(radius)
-    decreases high - low
-
-    at = if low == 0 { 0 } else { (low + high) / 2 }
-    if @overview_that_serves(tree, candidates[at], radius) is some(overview) {
-      best = overview
-      high = at
-    } else {
-      low = at + 1
-    }
-  }
-
-  best
-}
-
-fn Request.overview_that_serves(self, tree: Tree, cut_off: F64, radius: F64) -> Overview? {
-  proved require @outline.suits(tree)
-  claim if result is some(overview) { @is_met_by(tree, overview) and overview.serves(radius) }
-
-  // The canvas and the padding have been checked, so it can only be too crowded.
-  overview = @overview_at(tree, cut_off) catch _ { return none }
-  if overview.chart.unit_radius * cut_off.sqrt() >= radius { overview } else { none }
-}
-
-// Returns none if the padding doesn't fit.
-fn Request.split_overview(self, tree: Tree) -> Overview? {
-  proved require @outline.suits(tree)
-  claim if result is some(overview) {
-    @is_met_by(tree, overview) and overview.cut_off == F64.infinity() and not overview.is_closed()
-  }
-
-  claim if result is none {
-    @padding > 0.0 and not fits_split(tree, @outline, @canvas, @padding)
-  }
-
-  @lay_out(tree, split(tree, @outline), F64.infinity()) catch _ { return none }
-}
-
-fn Request.overview_at(self, tree: Tree, cut_off: F64) -> Overview fails PackError {
-  proved require @outline.suits(tree)
-  claim if succeeds {
-    @is_met_by(tree, result) and identical(result.cut_off, cut_off)
-  }
-
-  claim if fails {
-    fails :too_crowded(most) and most < @padding and @padding > 0.0
-  }
-
-  @lay_out(tree, fold(tree, @outline, cut_off, @levels), cut_off)
-}
-
-fn Request.lay_out(self, tree: Tree, take folding: Folding, cut_off: F64) -> Overview
-    fails PackError {
-  proved require folding.suits(tree, @outline)
-  claim succeeds == (pack_pieces(folding.pieces, @canvas, @padding) returns _)
-  claim if succeeds {
-    @is_met_by(tree, result) and identical(result.cut_off, cut_off)
-  }
-
-  claim if succeeds and folding.pieces.first() is some(start) and start.kind is :open {
-    not result.is_closed()
-  }
-
-  claim if fails {
-    fails :too_crowded(most) and most < @padding and @padding > 0.0
-  }
-
-  chart = pack_pieces(folding.pieces, @canvas, @padding)
-  counts = folding.leaf_counts(tree)
-  var bubbles = List<Bubble>()
-  for at, piece in folding.pieces {
-    invariant every i, bubble in bubbles {
-      identical(chart.circles[i], some(bubble.circle))
-        and identical(bubble.kind, folding.pieces[i].kind)
-        and bubble.id == folding.pieces[i].id
-        and identical(bubble.total, folding.pieces[i].total)
-        and bubble.parent == folding.pieces[i].parent
-        and bubble.leaves == counts[i]
-    }
-
-    circle = chart.circles[at] else bad_packing("gave no circle to a piece that has weight")
-    Piece { kind, id, parent, total } = piece
-    bubbles.push(Bubble { kind, id, parent, total, leaves: counts[at], circle })
-  }
-
-  Overview { cut_off, bubbles, chart, stand_ins: folding.stand_ins }
-}
-
-// Returns a chart whose ids are the pieces' positions.
-fn pack_pieces(pieces: [Piece], canvas: Canvas, padding: F64) -> Chart fails PackError {
-  proved require canvas.is_valid(), padding.is_finite(), padding >= 0.0, are_nested(pieces)
-  claim if fails {
-    fails :too_crowded(most) and most < padding and padding > 0.0
-  }
-
-  claim if succeeds {
-    identical(result.canvas, canvas) and result.padding >= padding
-  }
-
-  claim if succeeds { result.circles.size == pieces.size }
-  claim if succeeds and pieces.size > 1 and result.circles[0] is not none {
-    result.unit_radius > 0.0 and result.unit_radius.is_finite()
-  }
-
-  claim if succeeds {
-    every at, piece in pieces {
-      if result.circles[at] is some(circle) {
-        if piece.parent is some(parent) {
-          result.circles[parent] is some(group)
-            and is_inside(circle, group, result.padding, canvas.side())
-        } else {
-          fills(circle, canvas)
-        }
-      }
-    }
-  }
-
-  claim if succeeds {
-    every i, one in result.circles {
-      every j, other in result.circles {
-        if i != j
-            and pieces[i].parent is some(parent)
-            and pieces[j].parent == parent
-            and one is some(a)
-            and other is some(b) {
-          are_spaced(a, b, result.padding, canvas.side())
-        }
-      }
-    }
-  }
-
-  claim if succeeds {
-    every at, piece in pieces {
-      if piece.kind is not :open and result.circles[at] is some(circle) {
-        is_sized_by(circle, piece.total, at, result.unit_radius)
-      }
-    }
-  }
-
-  start = pieces.first() else return Chart { canvas, circles: [], unit_radius: 0.0, padding }
-
-  // A closed start has no gaps, so any padding fits.
-  if start.kind.is_solid() {
-    prove if pieces.size > 1 { pieces[1].parent == 0 }
-    circle = canvas.inner_circle()
-    unit_radius = circle.radius / start.total.sqrt()
-    return Chart { canvas, circles: [circle], unit_radius, padding }
-  }
-
-  folded = tree_of(pieces) catch _ { bad_packing("was given pieces that don't make a tree") }
-  pack(folded, canvas, padding)
-}
-
-// Returns a tree with a group for each open piece, and a leaf for each solid one.
-fn tree_of(pieces: [Piece]) -> Tree fails TreeError {
-  proved require pieces.size > 0, are_nested(pieces), pieces[0].kind is :open
-  claim if succeeds { mirrors(result, pieces) }
-
-  var tree = Tree.new("")
-  for at, piece in pieces {
-    invariant mirrors(tree, pieces[..max(at, 1)])
-
-    parent = piece.parent else continue
-    if piece.kind.is_solid() {
-      tree.add_leaf(parent, "", piece.total)
-    } else {
-      tree.add_group(parent, "")
-    }
-  }
-
-  tree
-}
-
-spec fn mirrors(tree: Tree, pieces: [Piece]) -> Bool {
-  tree.nodes.size == pieces.size and every at, node in tree.nodes {
-    node.parent == pieces[at].parent and match node.kind {
-      :group => pieces[at].kind is :open
-      :leaf(weight) => pieces[at].kind is not :open and identical(weight, pieces[at].total)
-    }
-  }
-}
-
-spec fn Request.is_met_by(self, tree: Tree, overview: Overview) -> Bool {
-  identical(overview.chart.canvas, @canvas)
-    and overview.chart.padding >= @padding
-    and overview.counts_its_leaves(tree)
-    and overview.stand_ins.size == @outline.depths.size
-    and every id, slot in overview.stand_ins { (slot is none) == (@outline.depths[id] is none) }
-}
-
-spec fn fits_split(tree: Tree, outline: Outline, canvas: Canvas, padding: F64) -> Bool {
-  pack_pieces(split(tree, outline).pieces, canvas, padding) returns _
-}
-
-// A leaf as heavy as the cut-off would have at least this radius.
-pub spec fn Overview.serves(self, radius: F64) -> Bool {
-  @cut_off == F64.infinity() or @chart.unit_radius * @cut_off.sqrt() >= radius
-}
-
-// The leaves that have a stand-in are the positive ones within the start, and they're all counted.
-pub spec fn Overview.counts_each_leaf_once(self, tree: Tree, start: Start) -> Bool {
-  @counts_its_leaves(tree) and every id, node in tree.nodes {
-    if node.kind is :leaf(weight) {
-      (@stand_in(id) is not none) == (weight > 0.0 and outlines.is_within(tree, start, id))
-    }
-  }
-}
-
-// A leaf's stand-in is a solid bubble that it lies in, and a solid bubble counts just the leaves
-// that it stands for.
-spec fn Overview.counts_its_leaves(self, tree: Tree) -> Bool {
-  every id, node in tree.nodes {
-    if node.kind is :leaf(_) and @stand_in(id) is some(at) {
-      at < @bubbles.size
-        and @bubbles[at].kind is not :open
-        and folds.covers(tree, @bubbles[at].kind, @bubbles[at].id, id)
-    }
-  }
-    and every at, bubble in @bubbles {
-      if bubble.kind is not :open {
-        bubble.leaves == folds.leaves_at(tree, @stand_ins, at, tree.nodes.size)
-      }
-    }
-}
-
-// The circle is as large as a leaf of this total. A closed start has to fill the canvas exactly, so
-// there the unit radius follows from the circle.
-spec fn is_sized_by(circle: Circle, total: F64, at: Size, unit_radius: F64) -> Bool {
-  if at == 0 {
-    identical(unit_radius, circle.radius / total.sqrt())
-  } else {
-    identical(circle.radius, unit_radius * total.sqrt())
   }
 }
