@@ -147,16 +147,9 @@ pub fn pack_overview(
   outline = Outline.new(tree, start)
   if not outline.total().is_finite() { fail OverviewError.total_overflows }
 
-  request = Request { outline, canvas, padding, levels }
+  request = Request { tree, outline, canvas, padding, levels }
   match detail {
-    :cut_off(weight) => request.overview_at(tree, weight)
-    :smallest_radius(radius) => {
-      chosen = request.overview_down_to(tree, radius)
-      if chosen.is_closed() and levels != 0 {
-        request.split_overview(tree) else chosen
-      } else {
-        chosen
-      }
-    }
+    :cut_off(weight) => request.lay_out(request.fold_at(weight))
+    :smallest_radius(radius) => request.split_if_closed(request.search_cut_offs(radius))
   }
 }

@@ -12,6 +12,8 @@ pub fn BubbleKind.is_solid(self) -> Bool { self is not :open }
 pub data Piece { kind: BubbleKind, id: Id, parent: Size?, total: F64 }
 
 pub data Folding {
+  // It's infinite for a split.
+  cut_off: F64,
   // These are in id order, and a rest circle comes just after its group.
   pieces: List<Piece>,
   // For each id, the position of the piece that stands for it.
@@ -20,7 +22,7 @@ pub data Folding {
 
 pub fn fold(tree: Tree, outline: Outline, cut_off: F64, levels: Int?) -> Folding {
   proved require outline.suits(tree)
-  claim result.suits(tree, outline)
+  claim result.suits(tree, outline) and identical(result.cut_off, cut_off)
 
   var pieces = List<Piece>(), stand_ins = List<Size?>()
   for id, node in tree.nodes {
@@ -63,7 +65,7 @@ pub fn fold(tree: Tree, outline: Outline, cut_off: F64, levels: Int?) -> Folding
     )
   }
 
-  Folding { pieces, stand_ins }
+  Folding { cut_off, pieces, stand_ins }
 }
 
 fn is_closed(outline: Outline, group: Id, cut_off: F64, levels: Int?) -> Bool {

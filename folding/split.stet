@@ -9,7 +9,7 @@ const most_runs = 10
 // Returns the start, open, and then a solid piece for each run of its members.
 pub fn split(tree: Tree, outline: Outline) -> Folding {
   proved require outline.suits(tree)
-  claim result.suits(tree, outline)
+  claim result.suits(tree, outline) and result.cut_off == F64.infinity()
   claim result.pieces.size > 0 and result.pieces[0].kind is :open
 
   start = outline.start
@@ -60,7 +60,7 @@ pub fn split(tree: Tree, outline: Outline) -> Folding {
     )
   }
 
-  Folding { pieces, stand_ins }
+  Folding { cut_off: F64.infinity(), pieces, stand_ins }
 }
 
 // Cuts the members into runs whose lengths differ by one at most, the longer first.

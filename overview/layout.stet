@@ -2,33 +2,24 @@
 
 part of circles
 
-// What stays the same while cut-offs are tried.
-type Request { outline: Outline, canvas: Canvas, padding: F64, levels: Int? }
+// A call of `pack_overview` that has passed its checks. This stays the same while cut-offs are
+// tried.
+type Request { tree: read Tree, outline: Outline, canvas: Canvas, padding: F64, levels: Int? }
+  claim @outline.suits(@tree)
   claim @canvas.is_valid() and @padding >= 0.0 and @padding.is_finite()
 
-fn Request.overview_at(self, tree: Tree, cut_off: F64) -> Overview fails PackError {
-  proved require @outline.suits(tree)
-  claim if succeeds {
-    @is_met_by(tree, result) and identical(result.cut_off, cut_off)
-  }
+fn Request.fold_at(self, cut_off: F64) -> Folding { fold(@tree, @outline, cut_off, @levels) }
 
-  claim if fails {
-    fails :too_crowded(most) and most < @padding and @padding > 0.0
-  }
-
-  @lay_out(tree, fold(tree, @outline, cut_off, @levels), cut_off)
-}
-
-fn Request.lay_out(self, tree: Tree, take folding: Folding, cut_off: F64) -> Overview
-    fails PackError {
-  proved require folding.suits(tree, @outline)
+// Returns the overview in which each piece has its circle.
+fn Request.lay_out(self, take folding: Folding) -> Overview fails PackError {
+  proved require folding.suits(@tree, @outline)
   claim succeeds == (pack_pieces(folding.pieces, @canvas, @padding) returns _)
   claim if succeeds {
-    @is_met_by(tree, result) and identical(result.cut_off, cut_off)
+    @is_met_by(result) and identical(result.cut_off, folding.cut_off)
   }
 
   claim if succeeds and folding.pieces.first() is some(start) and start.kind is :open {
-    not result.is_closed()
+    not result.has_closed_start()
   }
 
   claim if fails {
@@ -36,7 +27,7 @@ fn Request.lay_out(self, tree: Tree, take folding: Folding, cut_off: F64) -> Ove
   }
 
   chart = pack_pieces(folding.pieces, @canvas, @padding)
-  counts = folding.leaf_counts(tree)
+  counts = folding.leaf_counts(@tree)
   var bubbles = List<Bubble>()
   for at, piece in folding.pieces {
     invariant every i, bubble in bubbles {
@@ -53,16 +44,12 @@ fn Request.lay_out(self, tree: Tree, take folding: Folding, cut_off: F64) -> Ove
     bubbles.push(Bubble { kind, id, parent, total, leaves: counts[at], circle })
   }
 
-  Overview { cut_off, bubbles, chart, stand_ins: folding.stand_ins }
+  Overview { cut_off: folding.cut_off, bubbles, chart, stand_ins: folding.stand_ins }
 }
 
 // Returns a chart whose ids are the pieces' positions.
 fn pack_pieces(pieces: [Piece], canvas: Canvas, padding: F64) -> Chart fails PackError {
   proved require canvas.is_valid(), padding.is_finite(), padding >= 0.0, are_nested(pieces)
-  claim if fails {
-    fails :too_crowded(most) and most < padding and padding > 0.0
-  }
-
   claim if succeeds {
     identical(result.canvas, canvas) and result.padding >= padding
   }
@@ -150,10 +137,10 @@ spec fn mirrors(tree: Tree, pieces: [Piece]) -> Bool {
   }
 }
 
-spec fn Request.is_met_by(self, tree: Tree, overview: Overview) -> Bool {
+spec fn Request.is_met_by(self, overview: Overview) -> Bool {
   identical(overview.chart.canvas, @canvas)
     and overview.chart.padding >= @padding
-    and overview.counts_its_leaves(tree)
+    and overview.counts_its_leaves(@tree)
     and overview.stand_ins.size == @outline.depths.size
     and every id, slot in overview.stand_ins { (slot is none) == (@outline.depths[id] is none) }
 }

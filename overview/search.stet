@@ -3,27 +3,28 @@
 part of circles
 
 // Returns the overview at a cut-off that serves, where the next lower one doesn't.
-fn Request.overview_down_to(self, tree: Tree, radius: F64) -> Overview {
-  proved require @outline.suits(tree)
-  claim @is_met_by(tree, result) and result.serves(radius)
+fn Request.search_cut_offs(self, radius: F64) -> Overview {
+  claim @is_met_by(result) and result.serves(radius)
 
   // Solid circles can't cover more than the start does, so no leaf is larger than its share of that
   // area. This spares a large tree its most costly packings. The 1% is far more than any rounding.
   most_unit_radius = 1.01 * @canvas.inner_radius() / @outline.total().sqrt()
   candidates = @outline.distinct_totals().filter(total => most_unit_radius * total.sqrt() >= radius)
 
-  var best = @overview_at(tree, F64.infinity()) catch _ { bad_packing("refused a closed start") }
+  var best = @lay_out(@fold_at(F64.infinity())) catch _ { bad_packing("refused a closed start") }
 
   // The lowest is tried first. After that, the one below `low` doesn't serve, and the one at `high`
   // does, with infinity past the end. Those between needn't be in any pattern.
   var low = 0, high = candidates.size
   while low < high {
     // `best` is only ever replaced by another overview that serves.
-    invariant @is_met_by(tree, best) and best.serves(radius)
+    invariant @is_met_by(best) and best.serves(radius)
     decreases high - low
 
     at = if low == 0 { 0 } else { (low + high) / 2 }
-    if @overview_that_serves(tree, candidates[at], radius) is some(overview) {
+    attempt: Overview? = @lay_out(@fold_at(candidates[at])) catch _ { none }
+    if take attempt is some(overview)
+        and overview.chart.unit_radius * overview.cut_off.sqrt() >= radius {
       best = overview
       high = at
     } else {
@@ -34,31 +35,24 @@ fn Request.overview_down_to(self, tree: Tree, radius: F64) -> Overview {
   best
 }
 
-fn Request.overview_that_serves(self, tree: Tree, cut_off: F64, radius: F64) -> Overview? {
-  proved require @outline.suits(tree)
-  claim if result is some(overview) { @is_met_by(tree, overview) and overview.serves(radius) }
-
-  // The canvas and the padding have been checked, so it can only be too crowded.
-  overview = @overview_at(tree, cut_off) catch _ { return none }
-  if overview.chart.unit_radius * cut_off.sqrt() >= radius { overview } else { none }
-}
-
-// Returns none if the padding doesn't fit.
-fn Request.split_overview(self, tree: Tree) -> Overview? {
-  proved require @outline.suits(tree)
-  claim if result is some(overview) {
-    @is_met_by(tree, overview) and overview.cut_off == F64.infinity() and not overview.is_closed()
+// Returns the start's split in place of an overview that leaves it closed, unless there's no level
+// to spare or the padding doesn't fit the split.
+fn Request.split_if_closed(self, take chosen: Overview) -> Overview {
+  proved require @is_met_by(chosen)
+  claim @is_met_by(result)
+  claim identical(result, old chosen) or result.cut_off == F64.infinity()
+  claim if result.has_closed_start() and @levels != 0 {
+    @padding > 0.0 and not fits_split(@tree, @outline, @canvas, @padding)
   }
 
-  claim if result is none {
-    @padding > 0.0 and not fits_split(tree, @outline, @canvas, @padding)
-  }
-
-  @lay_out(tree, split(tree, @outline), F64.infinity()) catch _ { return none }
+  if not chosen.has_closed_start() or @levels == 0 { return chosen }
+  @lay_out(split(@tree, @outline)) catch _ { chosen }
 }
 
 // The start has weight, and nothing is drawn inside it.
-fn Overview.is_closed(self) -> Bool { @bubbles.first() is some(start) and start.kind.is_solid() }
+fn Overview.has_closed_start(self) -> Bool {
+  @bubbles.first() is some(start) and start.kind.is_solid()
+}
 
 spec fn fits_split(tree: Tree, outline: Outline, canvas: Canvas, padding: F64) -> Bool {
   pack_pieces(split(tree, outline).pieces, canvas, padding) returns _
