@@ -1,8 +1,9 @@
-// Packs a weighted hierarchy as nested circles, for a bubble chart.
+// Packs a weighted hierarchy as nested circles, for a bubble chart. This file makes a plain chart,
+// and its parts have the canvas, labels, titles, views and overviews.
 
 pub module
 
-part canvas, titles, zoom_proofs
+part canvas, labels, titles, views
 part overview, overview/layout, overview/rules, overview/search
 
 import ./checks/spacing {
@@ -25,9 +26,6 @@ pub type Circle = geometry.Circle
 
 // The id of the group that every tree starts with.
 pub const root: Id = trees.root
-
-// Past this magnification, the rounding in a circle's center would move it by whole pixels.
-pub const max_zoom = 1e12
 
 pub type Chart {
   pub readonly canvas: Canvas,
@@ -128,7 +126,8 @@ pub fn pack(tree: Tree, canvas: Canvas, padding: F64 = 0.0) -> Chart fails PackE
   claim terminates
 
   // No index can be out of range. It can only panic at one of these checks for a bug, or for want
-  // of stack.
+  // of stack. `stet prove` says that the list doesn't need `has_no_cell`, but it does: `Front.grow`
+  // lets that panic through, and without it here the claim isn't proved.
   claim never panics except [
     bad_packing,
     nesting.never_narrowed,
@@ -214,166 +213,11 @@ fn scale_to_fit(
   (circles, unit_radius)
 }
 
-// Maps a point (x, y) of a chart to (scale * x + shift_x, scale * y + shift_y) on its canvas. In
-// SVG that's "translate(shift_x shift_y) scale(scale)". `View {}` shows the whole chart.
-pub data View { scale: F64 = 1.0, shift_x: F64 = 0.0, shift_y: F64 = 0.0 }
-
-// Returns where one of a chart's circles appears in this view.
-pub fn View.apply(self, circle: Circle) -> Circle {
-  claim identical(result.x, @scale * circle.x + @shift_x)
-  claim identical(result.y, @scale * circle.y + @shift_y)
-  claim identical(result.radius, @scale * circle.radius)
-
-  Circle {
-    x: @scale * circle.x + @shift_x,
-    y: @scale * circle.y + @shift_y,
-    radius: @scale * circle.radius,
-  }
-}
-
-// Returns the view that puts a node's circle in the middle of the canvas, as large as will fit, or
-// none if it has no circle. It magnifies by at most `max_zoom`.
-pub fn Chart.zoom_to(self, id: Id) -> View? {
-  claim (result is not none) == (id < @circles.size and @circles[id] is not none)
-  claim if result is some(view) and @circles[id] is some(circle) {
-    is_centered(view, circle, @canvas) and is_as_large_as_fits(view, circle, @canvas)
-  }
-
-  focus = try (try @circles.get(id))
-  proof lies_near_canvas(focus, @canvas)
-  scale = magnification(focus.radius, @canvas.shorter_side())
-  proof centering_is_close(focus.x, @canvas.width, @canvas.side(), scale)
-  proof centering_is_close(focus.y, @canvas.height, @canvas.side(), scale)
-  View {
-    scale,
-    shift_x: @canvas.width / 2.0 - scale * focus.x,
-    shift_y: @canvas.height / 2.0 - scale * focus.y,
-  }
-}
-
-// Returns the scale at which a circle spans this side, or as near to it as `max_zoom` allows.
-fn magnification(radius: F64, side: F64) -> F64 {
-  proved require 0.0 <= radius <= side, 1e-30 <= side <= 1e30
-  claim 0.0 < result <= 1e12
-  claim 2.0 * (result * radius) <= side * (1.0 + 1e-12)
-  claim 2.0 * (result * radius) >= side * (1.0 - 1e-12) or result == 1e12
-
-  if radius * max_zoom <= side / 2.0 { return max_zoom }
-  min(side / 2.0 / radius, max_zoom)
-}
-
-// The size of a label's text as it will be drawn, in the canvas's units. It doesn't grow with a
-// zoom.
-pub data LabelSize { width: F64, height: F64 } where width >= 0.0 and height >= 0.0
-
-// A label that has room. Its box is centered at (x, y) on the canvas.
-pub data Label { id: Id, x: F64, y: F64, size: LabelSize }
-
-// Returns the labels that have room in this view, in the order of their ids. `measure` is asked
-// about each node that has a circle, and returns none for one that shouldn't have a label.
-//
-// A group's label lies over its members, so `titles` suits a group whose members have labels.
-pub fn Chart.labels(self, view: View, measure: fn(Id) -> LabelSize?) -> List<Label> {
-  claim every label in result { @has_room(view, label) and is_within(label, @canvas) }
-  claim every label in result { identical(measure(label.id), label.size) }
-  claim every j in 0..result.size {
-    every i in 0..j { result[i].id < result[j].id }
-  }
-
-  // No label that fits is left out.
-  claim every id in 0..@circles.size {
-    if @circles[id] is not none and measure(id) is some(size) and @fits(view, id, size) {
-      any label in result { label.id == id }
-    }
-  }
-
-  var labels = List<Label>()
-  for id, circle in @circles {
-    if circle is not none and measure(id) is some(size) and @label(id, view, size) is some(label) {
-      labels.push(label)
-    }
-  }
-
-  labels
-}
-
-// Returns a label at the center of a node's circle, if its whole box is inside that circle and on
-// the canvas in this view.
-pub fn Chart.label(self, id: Id, view: View, size: LabelSize) -> Label? {
-  claim (result is not none) == @fits(view, id, size)
-  claim if result is some(label) {
-    label.id == id
-      and identical(label.size, size)
-      and @has_room(view, label)
-      and is_within(label, @canvas)
-  }
-
-  circle = view.apply(try (try @circles.get(id)))
-  label = Label { id, x: circle.x, y: circle.y, size }
-  if size.fits_in(circle.radius) and @canvas.holds(label) { label } else { none }
-}
-
-// A centered box fits if its diagonal is no longer than the circle's diameter.
-fn LabelSize.fits_in(self, radius: F64) -> Bool {
-  (@width * @width + @height * @height).sqrt() <= 2.0 * radius
-}
-
-fn Canvas.holds(self, label: Label) -> Bool {
-  (half_width, half_height) = (label.size.width / 2.0, label.size.height / 2.0)
-  label.x - half_width >= 0.0
-    and label.x + half_width <= @width
-    and label.y - half_height >= 0.0
-    and label.y + half_height <= @height
-}
-
+// A leaf's radius is the unit radius times the square root of its weight.
 internal spec fn is_to_scale(slot: Circle?, node: Node, unit_radius: F64) -> Bool {
   if slot is some(circle) and node.kind is :leaf(weight) {
     identical(circle.radius, unit_radius * weight.sqrt())
   } else {
     true
-  }
-}
-
-// The view shows the circle in the middle of the canvas, to within the magnified tolerance.
-pub spec fn is_centered(view: View, circle: Circle, canvas: Canvas) -> Bool {
-  tolerance = 2e-15 * canvas.side() * max(view.scale, 1.0)
-  shown = view.apply(circle)
-  (shown.x - canvas.width / 2.0).abs() <= tolerance
-    and (shown.y - canvas.height / 2.0).abs() <= tolerance
-}
-
-// In the view, the circle spans the canvas's shorter side, unless 1e12 times isn't enough for that.
-pub spec fn is_as_large_as_fits(view: View, circle: Circle, canvas: Canvas) -> Bool {
-  (diameter, side) = (2.0 * view.apply(circle).radius, min(canvas.width, canvas.height))
-  0.0 < view.scale <= 1e12
-    and diameter <= side * (1.0 + 1e-12)
-    and (diameter >= side * (1.0 - 1e-12) or view.scale == 1e12)
-}
-
-// The label is centered in its node's circle, and its corners are no farther out than the rim.
-pub spec fn Chart.has_room(self, view: View, label: Label) -> Bool {
-  label.id < @circles.size and @circles[label.id] is some(circle) and {
-    shown = view.apply(circle)
-    (width, height) = (label.size.width, label.size.height)
-    label.x == shown.x
-      and label.y == shown.y
-      and (width * width + height * height).sqrt() <= 2.0 * shown.radius
-  }
-}
-
-// No edge of the canvas cuts the label's box.
-pub spec fn is_within(label: Label, canvas: Canvas) -> Bool {
-  (left, right) = (label.x - label.size.width / 2.0, label.x + label.size.width / 2.0)
-  (top, bottom) = (label.y - label.size.height / 2.0, label.y + label.size.height / 2.0)
-  0.0 <= left and right <= canvas.width and 0.0 <= top and bottom <= canvas.height
-}
-
-// A box of this size, at the center of the node's circle, would be in that circle and on the
-// canvas.
-pub spec fn Chart.fits(self, view: View, id: Id, size: LabelSize) -> Bool {
-  id < @circles.size and @circles[id] is some(circle) and {
-    shown = view.apply(circle)
-    label = Label { id, x: shown.x, y: shown.y, size }
-    @has_room(view, label) and is_within(label, @canvas)
   }
 }

@@ -85,7 +85,7 @@ fn Chart.place_title(self, id: Id, view: View, size: LabelSize, inset: F64) -> L
   travel = try size.travel_in(circle.radius)
   y = max(circle.y - circle.radius + inset + size.height / 2.0, circle.y - travel)
   title = Label { id, x: circle.x, y, size }
-  if y <= circle.y + travel and @canvas.holds(title) { title } else { none }
+  if y <= circle.y + travel and @canvas.contains_label(title) { title } else { none }
 }
 
 // Returns how far a centered box can move up or down before its corners cross the rim, or none if
