@@ -1,210 +1,7 @@
-// This file is only here for its proofs, and the package's users can't import it.
+// The laws that follow from the package's claims, with a part for each subject. They're only here
+// to be proved, and the package's users can't import them. A lemma that one of the package's
+// functions calls has to be in that function's module instead, as `zoom_to`'s are.
+
+part proved/areas, proved/labels, proved/titles, proved/views
 
 import ./circles { Chart, Circle, Id, Label, LabelSize, Node, Overview, View, is_to_scale }
-
-// A function that takes a closure is only proved if something calls it.
-pub fn labels_of_any_sizes(chart: Chart, view: View, sizes: [LabelSize?]) -> List<Label> {
-  chart.labels(view, id => sizes[id])
-}
-
-pub fn titles_of_any_sizes(
-  chart: Chart,
-  view: View,
-  inset: F64,
-  sizes: [LabelSize?],
-) -> List<Label> {
-  chart.titles(view, inset, id => sizes[id])
-}
-
-// No point of an offered label's box is outside its circle, beyond rounding. The point is given by
-// its offset from the label's center.
-pub proof fn label_stays_inside(chart: Chart, view: View, label: Label, dx: F64, dy: F64) {
-  require chart.has_room(view, label)
-  require label.size.width <= 1e29, label.size.height <= 1e29
-  require dx.abs() <= label.size.width / 2.0, dy.abs() <= label.size.height / 2.0
-  claim if chart.circles[label.id] is some(circle) and view.apply(circle).radius <= 1e50 {
-    (dx * dx + dy * dy).sqrt() <= view.apply(circle).radius * (1.0 + 1e-13) + 1e-19
-  }
-
-  within_half_diagonal(label.size.width, label.size.height, dx, dy)
-}
-
-proof fn within_half_diagonal(width: F64, height: F64, dx: F64, dy: F64) {
-  require 0.0 <= width <= 1e29, 0.0 <= height <= 1e29
-  require dx.abs() <= width / 2.0, dy.abs() <= height / 2.0
-  claim (dx * dx + dy * dy).sqrt()
-    <= (width * width + height * height).sqrt() * (0.5 + 1e-14) + 1e-20
-}
-
-// No corner of a title is outside its circle, beyond rounding.
-pub proof fn title_stays_inside(chart: Chart, id: Id, view: View, size: LabelSize, inset: F64) {
-  require id < chart.circles.size, inset.is_finite(), inset >= 0.0
-  require size.width <= 1e28, size.height <= 1e28
-  claim if chart.title(id, view, size, inset) is some(title) and chart.circles[id] is some(circle) {
-    shown = view.apply(circle)
-    limit = shown.radius + rounding_in(shown)
-    if is_in_range(shown) {
-      corner_distance_squared(shown, size, title.y) <= limit * limit
-    }
-  }
-
-  if chart.title(id, view, size, inset) is some(title)
-      and chart.circles[id] is some(circle)
-      and is_in_range(view.apply(circle))
-      and size.travel_in(view.apply(circle).radius) is some(travel) {
-    prove title.y <= view.apply(circle).y + travel
-    travel_ends_at_rim(size, view.apply(circle).radius, travel)
-    within_travel_is_inside(view.apply(circle), size, travel, title.y)
-  }
-}
-
-// A title can't go any higher. It's at its inset, or else its top corners are on the rim, beyond
-// rounding.
-pub proof fn title_is_highest(chart: Chart, id: Id, view: View, size: LabelSize, inset: F64) {
-  require id < chart.circles.size, inset.is_finite(), inset >= 0.0
-  require size.width <= 1e28, size.height <= 1e28
-  claim if chart.title(id, view, size, inset) is some(title) and chart.circles[id] is some(circle) {
-    shown = view.apply(circle)
-    if is_in_range(shown) and title.y != shown.y - shown.radius + inset + size.height / 2.0 {
-      title.y <= shown.y and is_out_to_rim(shown, size, title.y)
-    }
-  }
-
-  if chart.title(id, view, size, inset) is some(title)
-      and chart.circles[id] is some(circle)
-      and is_in_range(view.apply(circle))
-      and size.travel_in(view.apply(circle).radius) is some(travel) {
-    prove title.y <= view.apply(circle).y + travel
-    travel_ends_at_rim(size, view.apply(circle).radius, travel)
-    full_travel_is_on_rim(view.apply(circle), size, travel)
-  }
-}
-
-// For a box that's centered left to right on the circle, with its center at height y.
-spec fn corner_distance_squared(circle: Circle, size: LabelSize, y: F64) -> F64 {
-  square(size.width / 2.0) + square((y - circle.y).abs() + size.height / 2.0)
-}
-
-spec fn is_out_to_rim(circle: Circle, size: LabelSize, y: F64) -> Bool {
-  corner_distance_squared(circle, size, y) + circle.radius * rounding_in(circle)
-    >= square(circle.radius)
-}
-
-spec fn square(x: F64) -> F64 { x * x }
-
-spec fn rounding_in(circle: Circle) -> F64 { 1e-13 * (circle.radius + circle.y.abs()) }
-
-spec fn is_in_range(circle: Circle) -> Bool {
-  1e-15 <= circle.radius <= 1e28 and circle.y.abs() <= 1e28
-}
-
-spec fn is_travel_to_rim(size: LabelSize, radius: F64, travel: F64) -> Bool {
-  corner = square(size.width / 2.0) + square(travel + size.height / 2.0)
-  0.0 <= travel <= 2.0 * radius
-    and size.height <= 3.0 * radius
-    and (corner - square(radius)).abs() <= 1e-14 * square(radius)
-}
-
-proof fn travel_ends_at_rim(size: LabelSize, radius: F64, travel: F64) {
-  require size.width <= 1e28, size.height <= 1e28, 1e-15 <= radius <= 1e28
-  require identical(size.travel_in(radius), travel), not travel.is_nan()
-  claim is_travel_to_rim(size, radius, travel)
-
-  prove (radius - size.width / 2.0) * (radius + size.width / 2.0) >= 0.0
-}
-
-proof fn within_travel_is_inside(circle: Circle, size: LabelSize, travel: F64, y: F64) {
-  require size.width <= 1e28, is_in_range(circle), is_travel_to_rim(size, circle.radius, travel)
-  require circle.y - travel <= y <= circle.y + travel
-  claim corner_distance_squared(circle, size, y) <= square(circle.radius + rounding_in(circle))
-
-  spec reach = (y - circle.y).abs() + size.height / 2.0
-  prove reach <= travel + size.height / 2.0 + 0.1 * rounding_in(circle)
-  grows_slowly(
-    size.width / 2.0,
-    travel + size.height / 2.0,
-    reach,
-    circle.radius,
-    rounding_in(circle),
-  )
-}
-
-proof fn grows_slowly(dx: F64, dy: F64, new_dy: F64, radius: F64, error: F64) {
-  require 1e-15 <= radius <= 1e28, 0.9e-13 * radius <= error <= 1e28
-  require 0.0 <= dx <= 1e28, 0.0 <= dy <= 4.0 * radius, 0.0 <= new_dy <= dy + 0.1 * error
-  require square(dx) + square(dy) - square(radius) <= 1e-14 * square(radius)
-  claim square(dx) + square(new_dy) <= square(radius + error)
-}
-
-proof fn full_travel_is_on_rim(circle: Circle, size: LabelSize, travel: F64) {
-  require size.width <= 1e28, is_in_range(circle), is_travel_to_rim(size, circle.radius, travel)
-  claim circle.y - travel <= circle.y
-  claim is_out_to_rim(circle, size, circle.y - travel)
-
-  spec reach = (circle.y - travel - circle.y).abs() + size.height / 2.0
-  prove reach + 0.05 * rounding_in(circle) >= travel + size.height / 2.0
-  shrinks_slowly(
-    size.width / 2.0,
-    travel + size.height / 2.0,
-    reach,
-    circle.radius,
-    rounding_in(circle),
-  )
-}
-
-proof fn shrinks_slowly(dx: F64, dy: F64, new_dy: F64, radius: F64, error: F64) {
-  require 1e-15 <= radius <= 1e28, 0.9e-13 * radius <= error <= 1e28
-  require 0.0 <= dx <= 1e28, 0.0 <= dy <= 4.0 * radius, 0.0 <= new_dy <= 1e29
-  require (square(dx) + square(dy) - square(radius)).abs() <= 1e-14 * square(radius)
-  require new_dy + 0.05 * error >= dy
-  claim square(dx) + square(new_dy) + radius * error >= square(radius)
-
-  prove square(new_dy) + 0.5 * (radius * error) >= square(dy) by { cases new_dy >= dy }
-
-  margin_covers_sum(square(dx), square(dy), square(new_dy), square(radius), radius * error)
-}
-
-proof fn margin_covers_sum(a: F64, b: F64, new_b: F64, sum: F64, margin: F64) {
-  require 0.0 <= a <= 1e59, 0.0 <= b <= 1e59, 0.0 <= new_b <= 1e59, 0.9e-30 <= sum <= 1e59
-  require (a + b - sum).abs() <= 1e-14 * sum, 0.8e-13 * sum <= margin <= 1e59
-  require new_b + 0.5 * margin >= b
-  claim a + new_b + margin >= sum by { cases a + b - sum >= 0.0 }
-}
-
-// The rule that `pack` claims for a radius makes a leaf's area its weight times a factor that the
-// whole chart shares, beyond rounding.
-pub proof fn area_follows_weight(circle: Circle, node: Node, unit_radius: F64) {
-  require is_to_scale(circle, node, unit_radius), 1e-15 <= unit_radius <= 1e15
-  claim if node.kind is :leaf(weight) and 1e-25 <= weight <= 1e25 {
-    fair = unit_radius * unit_radius * weight
-    (circle.radius * circle.radius - fair).abs() <= 1e-14 * fair
-  }
-}
-
-// The same goes for an overview's solid bubbles and their totals, whatever their kinds.
-pub proof fn area_follows_total(overview: Overview, at: Size) {
-  require 0 < at < overview.bubbles.size, overview.bubbles[at].kind.is_solid()
-  require 1e-15 <= overview.chart.unit_radius <= 1e15, 1e-25 <= overview.bubbles[at].total <= 1e25
-
-  spec radius = overview.bubbles[at].circle.radius
-  spec fair = overview.chart.unit_radius * overview.chart.unit_radius * overview.bubbles[at].total
-  claim (radius * radius - fair).abs() <= 1e-14 * fair
-}
-
-// `View {}` leaves every circle where it is.
-pub proof fn plain_view_changes_nothing(circle: Circle) {
-  require circle.x.is_finite(), circle.y.is_finite(), circle.radius.is_finite()
-  claim View {}.apply(circle) == circle
-}
-
-// A view magnifies the offset between two centers as much as it does their radii, beyond rounding.
-// So what's apart, or inside, on the chart stays so.
-pub proof fn view_keeps_proportions(view: View, a: Circle, b: Circle, far: F64) {
-  require 1e-30 <= far <= 1e30, 1.0 <= view.scale <= 1e12
-  require a.x.abs() <= far, a.y.abs() <= far, b.x.abs() <= far, b.y.abs() <= far
-  require view.shift_x.abs() <= view.scale * far, view.shift_y.abs() <= view.scale * far
-
-  spec tolerance = 1e-14 * view.scale * far
-  claim (view.apply(a).x - view.apply(b).x - view.scale * (a.x - b.x)).abs() <= tolerance
-  claim (view.apply(a).y - view.apply(b).y - view.scale * (a.y - b.y)).abs() <= tolerance
-}
