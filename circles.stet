@@ -9,8 +9,9 @@ part overview, overview/layout, overview/rules, overview/search
 import ./checks/spacing {
   are_spaced, is_inside, is_well_spaced, members_are_inside, siblings_are_apart,
 }
-import ./folding/fold as folds { Folding, Piece, are_nested, fold }
+import ./folding/fold { fold }
 import ./folding/outline as outlines { Outline }
+import ./folding/pieces as foldings { Folding, Piece, are_nested, covers, leaves_at }
 import ./folding/split { split }
 import ./packing/geometry
 import ./packing/grid

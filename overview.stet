@@ -2,7 +2,7 @@
 
 part of circles
 
-pub type BubbleKind = folds.BubbleKind
+pub type BubbleKind = foldings.BubbleKind
 pub type Rest = outlines.Rest
 pub type Start = outlines.Start
 

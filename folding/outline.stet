@@ -39,8 +39,8 @@ pub data Outline {
 
 pub fn Outline.new(tree: Tree, start: Start) -> Outline {
   proved require tree.has_group(start.id())
-  claim result.suits(tree) and result.start == start.id()
-  claim keeps_what_is_within(tree, start, result.depths)
+  claim result.describes(tree) and result.start == start.id()
+  claim keeps_leaves_below(tree, start, result.depths)
 
   depths = depths_below(tree, start)
   var members = List.filled(tree.nodes.size, List<Id>())
@@ -65,14 +65,14 @@ pub fn Outline.new(tree: Tree, start: Start) -> Outline {
 
 fn depths_below(tree: Tree, start: Start) -> List<Size?> {
   claim hang_from(tree, start.id(), result)
-  claim keeps_what_is_within(tree, start, result)
+  claim keeps_leaves_below(tree, start, result)
 
   has_weight = tree.has_weight_by_id()
   chosen = if start is :rest(rest) { Set.of(rest.members) } else { Set<Id>() }
   var depths = List<Size?>()
   for id, node in tree.nodes {
     invariant every at in 0..id {
-      (depths[at] is not none) == (has_weight[at] and is_within(tree, start, at))
+      (depths[at] is not none) == (has_weight[at] and is_at_or_below(tree, start, at))
     }
 
     depths.push(
@@ -110,7 +110,7 @@ internal fn Outline.rest(self, group: Id, take members: List<Id>) -> Rest {
   Rest { group, members, stamp: @stamp }
 }
 
-pub spec fn Outline.suits(self, tree: Tree) -> Bool {
+pub spec fn Outline.describes(self, tree: Tree) -> Bool {
   tree.has_group(@start)
     and hang_from(tree, @start, @depths)
     and @totals.size == tree.nodes.size
@@ -133,7 +133,7 @@ spec fn hang_from(tree: Tree, start: Id, depths: [Size?]) -> Bool {
 
 // The node is the start, or lies below it. Below a rest circle, that's by way of one of its
 // members.
-pub spec fn is_within(tree: Tree, start: Start, id: Id) -> Bool {
+pub spec fn is_at_or_below(tree: Tree, start: Start, id: Id) -> Bool {
   decreases id
 
   match start {
@@ -149,14 +149,14 @@ pub spec fn is_within(tree: Tree, start: Start, id: Id) -> Bool {
   id < tree.nodes.size
     and tree.nodes[id].parent is some(parent)
     and parent < id
-    and is_within(tree, start, parent)
+    and is_at_or_below(tree, start, parent)
 }
 
 // The leaves that aren't left out are just the positive ones within the start.
-pub spec fn keeps_what_is_within(tree: Tree, start: Start, depths: [Size?]) -> Bool {
+pub spec fn keeps_leaves_below(tree: Tree, start: Start, depths: [Size?]) -> Bool {
   depths.size == tree.nodes.size and every id, node in tree.nodes {
     if node.kind is :leaf(weight) {
-      (depths[id] is not none) == (weight > 0.0 and is_within(tree, start, id))
+      (depths[id] is not none) == (weight > 0.0 and is_at_or_below(tree, start, id))
     }
   }
 }

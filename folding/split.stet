@@ -1,15 +1,15 @@
 // Opens a start that the chosen cut-off would close, by sharing its members among a few circles.
 
 import ../tree { Id, Tree }
-import ./fold { BubbleKind, Folding, Piece, covers, rest_piece }
 import ./outline { Outline }
+import ./pieces { BubbleKind, Folding, Piece, covers, rest_piece }
 
 const most_runs = 10
 
 // Returns the start, open, and then a solid piece for each run of its members.
 pub fn split(tree: Tree, outline: Outline) -> Folding {
-  proved require outline.suits(tree)
-  claim result.suits(tree, outline) and result.cut_off == F64.infinity()
+  proved require outline.describes(tree)
+  claim result.accounts_for(tree, outline) and result.cut_off == F64.infinity()
   claim result.pieces.size > 0 and result.pieces[0].kind is :open
 
   start = outline.start
@@ -23,7 +23,7 @@ pub fn split(tree: Tree, outline: Outline) -> Folding {
     invariant every at in 1..pieces.size {
       pieces[at].parent == 0
         and pieces[at].kind is not :open
-        and holds(pieces[at], start, runs[at - 1])
+        and is_piece_of_run(pieces[at], start, runs[at - 1])
     }
 
     invariant every id, slot in positions {
@@ -83,7 +83,9 @@ fn runs_of(members: [Id]) -> List<List<Id>> {
 }
 
 fn piece_of(tree: Tree, outline: Outline, run: [Id]) -> Piece {
-  claim result.parent == 0 and result.kind is not :open and holds(result, outline.start, run)
+  claim result.parent == 0
+    and result.kind is not :open
+    and is_piece_of_run(result, outline.start, run)
 
   [id] = run else return rest_piece(outline, outline.start, 0, run)
   kind: BubbleKind = if tree.nodes[id].kind is :group { :closed } else { :leaf }
@@ -91,7 +93,7 @@ fn piece_of(tree: Tree, outline: Outline, run: [Id]) -> Piece {
 }
 
 // The piece is the circle of this run of the start's members.
-spec fn holds(piece: Piece, start: Id, run: [Id]) -> Bool {
+spec fn is_piece_of_run(piece: Piece, start: Id, run: [Id]) -> Bool {
   if piece.kind is :rest(rest) {
     rest.group == start and rest.members == run
   } else {

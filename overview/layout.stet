@@ -5,14 +5,14 @@ part of circles
 // A call of `pack_overview` that has passed its checks. This stays the same while cut-offs are
 // tried.
 type Request { tree: read Tree, outline: Outline, canvas: Canvas, padding: F64, levels: Int? }
-  claim @outline.suits(@tree)
+  claim @outline.describes(@tree)
   claim @canvas.is_valid() and @padding >= 0.0 and @padding.is_finite()
 
 fn Request.fold_at(self, cut_off: F64) -> Folding { fold(@tree, @outline, cut_off, @levels) }
 
 // Returns the overview in which each piece has its circle.
 fn Request.lay_out(self, take folding: Folding) -> Overview fails PackError {
-  proved require folding.suits(@tree, @outline)
+  proved require folding.accounts_for(@tree, @outline)
   claim succeeds == (pack_pieces(folding.pieces, @canvas, @padding) returns _)
   claim if succeeds {
     @is_met_by(result) and identical(result.cut_off, folding.cut_off)

@@ -11,7 +11,7 @@ pub spec fn Overview.serves(self, radius: F64) -> Bool {
 pub spec fn Overview.counts_each_leaf_once(self, tree: Tree, start: Start) -> Bool {
   @counts_its_leaves(tree) and every id, node in tree.nodes {
     if node.kind is :leaf(weight) {
-      (@stand_in(id) is not none) == (weight > 0.0 and outlines.is_within(tree, start, id))
+      (@stand_in(id) is not none) == (weight > 0.0 and outlines.is_at_or_below(tree, start, id))
     }
   }
 }
@@ -23,12 +23,12 @@ spec fn Overview.counts_its_leaves(self, tree: Tree) -> Bool {
     if node.kind is :leaf(_) and @stand_in(id) is some(at) {
       at < @bubbles.size
         and @bubbles[at].kind is not :open
-        and folds.covers(tree, @bubbles[at].kind, @bubbles[at].id, id)
+        and covers(tree, @bubbles[at].kind, @bubbles[at].id, id)
     }
   }
     and every at, bubble in @bubbles {
       if bubble.kind is not :open {
-        bubble.leaves == folds.leaves_at(tree, @stand_ins, at, tree.nodes.size)
+        bubble.leaves == leaves_at(tree, @stand_ins, at, tree.nodes.size)
       }
     }
 }
