@@ -12,55 +12,15 @@ pub fn split(tree: Tree, outline: Outline) -> Folding {
   claim result.accounts_for(tree, outline) and result.cut_off == F64.infinity()
   claim result.pieces.size > 0 and result.pieces[0].kind is :open
 
-  start = outline.start
-  var pieces: List<Piece> = [Piece { kind: :open, id: start, parent: none, total: outline.total() }]
+  pieces = pieces_of(tree, outline)
+  Folding { cut_off: F64.infinity(), pieces, stand_ins: stand_ins_of(tree, outline, pieces) }
+}
 
-  // For each of the start's members, this has the position of its run's piece.
-  var positions = List<Size?>.filled(tree.nodes.size, none)
-  runs = runs_of(outline.members[start])
-  for turn, run in runs {
-    invariant pieces.size == turn + 1 and positions.size == tree.nodes.size
-    invariant every at in 1..pieces.size {
-      pieces[at].parent == 0
-        and pieces[at].kind is not :open
-        and is_piece_of_run(pieces[at], start, runs[at - 1])
-    }
+fn pieces_of(tree: Tree, outline: Outline) -> List<Piece> {
+  claim shares_out(outline, result)
 
-    invariant every id, slot in positions {
-      if slot is some(at) { 0 < at <= turn and runs[at - 1].has(id) }
-    }
-
-    invariant every earlier in 0..turn {
-      every id in runs[earlier] { id < positions.size and positions[id] is not none }
-    }
-
-    for id in run { positions[id] = pieces.size }
-    pieces.push(piece_of(tree, outline, run))
-  }
-
-  // Whatever lies deeper is hidden in the same piece as its group.
-  var stand_ins = List<Size?>()
-  for id, node in tree.nodes {
-    invariant every earlier, slot in stand_ins {
-      if slot is some(at) {
-        at < pieces.size
-          and (at == 0) == (earlier == start)
-          and covers(tree, pieces[at].kind, pieces[at].id, earlier)
-      }
-    }
-
-    stand_ins.push(
-      if outline.depths[id] is none {
-        none
-      } else if id != start and node.parent is some(parent) {
-        if parent == start { positions[id] } else { stand_ins[parent] }
-      } else {
-        0
-      }
-    )
-  }
-
-  Folding { cut_off: F64.infinity(), pieces, stand_ins }
+  start = Piece { kind: :open, id: outline.start, parent: none, total: outline.total() }
+  [start] + runs_of(outline.members[outline.start]).map(run => piece_of(tree, outline, run))
 }
 
 // Cuts the members into runs whose lengths differ by one at most, the longer first.
@@ -83,20 +43,94 @@ fn runs_of(members: [Id]) -> List<List<Id>> {
 }
 
 fn piece_of(tree: Tree, outline: Outline, run: [Id]) -> Piece {
-  claim result.parent == 0
-    and result.kind is not :open
-    and is_piece_of_run(result, outline.start, run)
+  claim is_solid_in_start(outline, result)
+  claim every id: Id { has_member(result, id) == run.has(id) }
 
   [id] = run else return rest_piece(outline, outline.start, 0, run)
   kind: BubbleKind = if tree.nodes[id].kind is :group { :closed } else { :leaf }
   Piece { kind, id, parent: 0, total: outline.totals[id] }
 }
 
-// The piece is the circle of this run of the start's members.
-spec fn is_piece_of_run(piece: Piece, start: Id, run: [Id]) -> Bool {
-  if piece.kind is :rest(rest) {
-    rest.group == start and rest.members == run
-  } else {
-    run.size == 1 and run[0] == piece.id
+// Returns, for each id, the position of the piece that stands for it.
+fn stand_ins_of(tree: Tree, outline: Outline, pieces: [Piece]) -> List<Size?> {
+  proved require outline.describes(tree), shares_out(outline, pieces)
+
+  piece_by_member = pieces_by_member(tree, pieces)
+  var stand_ins = List<Size?>()
+  for id, node in tree.nodes {
+    invariant every earlier, slot in stand_ins {
+      if slot is some(at) {
+        at < pieces.size
+          and (at == 0) == (earlier == outline.start)
+          and covers(tree, pieces[at].kind, pieces[at].id, earlier)
+      }
+    }
+
+    stand_ins.push(
+      if outline.depths[id] is none {
+        none
+      } else if id != outline.start and node.parent is some(parent) {
+        // Whatever lies below a member is hidden in the same piece as its group.
+        if parent == outline.start { piece_by_member[id] } else { stand_ins[parent] }
+      } else {
+        0
+      }
+    )
   }
+
+  stand_ins
+}
+
+// Returns the position of the piece that has each of the start's members, indexed by id.
+fn pieces_by_member(tree: Tree, pieces: [Piece]) -> List<Size?> {
+  claim result.size == tree.nodes.size
+  claim every id, slot in result {
+    if slot is some(at) {
+      0 < at < pieces.size and has_member(pieces[at], id)
+    } else {
+      every at in 1..pieces.size { not has_member(pieces[at], id) }
+    }
+  }
+
+  var positions = List<Size?>.filled(tree.nodes.size, none)
+  for at in 1..pieces.size {
+    invariant every id, slot in positions {
+      if slot is some(earlier) {
+        0 < earlier < at and has_member(pieces[earlier], id)
+      } else {
+        every earlier in 1..at { not has_member(pieces[earlier], id) }
+      }
+    }
+
+    if pieces[at].kind is :rest(rest) {
+      for id in rest.members { positions[id] = at }
+    } else {
+      positions[pieces[at].id] = at
+    }
+  }
+
+  positions
+}
+
+// The first piece is the start, open, and each of its members is in one of the others.
+spec fn shares_out(outline: Outline, pieces: [Piece]) -> Bool {
+  pieces.size > 0
+    and pieces[0].kind is :open
+    and pieces[0].id == outline.start
+    and pieces[0].parent is none
+    and every at in 1..pieces.size { is_solid_in_start(outline, pieces[at]) }
+    and every id in outline.members[outline.start] {
+      any at in 1..pieces.size { has_member(pieces[at], id) }
+    }
+}
+
+spec fn is_solid_in_start(outline: Outline, piece: Piece) -> Bool {
+  piece.parent == 0
+    and piece.kind is not :open
+    and if piece.kind is :rest(rest) { rest.group == outline.start } else { true }
+}
+
+// The piece is this node's own, or a rest circle that has it as a member.
+spec fn has_member(piece: Piece, id: Id) -> Bool {
+  if piece.kind is :rest(rest) { rest.members.has(id) } else { piece.id == id }
 }
