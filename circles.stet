@@ -185,7 +185,7 @@ fn scale_to_fit(
   claim if result.0[root] is some(circle) { fills(circle, canvas) }
 
   factor = canvas.inner_radius() / arrangement.radius()
-  unit_radius = factor * arrangement.scale / tree.heaviest_weight().sqrt()
+  unit_radius = arrangement.unit_radius_at(canvas.inner_radius())
   var circles = List<Circle?>()
   for id, node in tree.nodes {
     invariant if id > root and circles[root] is some(circle) { fills(circle, canvas) }

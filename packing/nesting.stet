@@ -20,13 +20,19 @@ const max_guesses = 24
 // The widest range, from `least_leaf_radius` to `most_root_radius`, needs under 200 halvings.
 const max_halvings = 256
 
-// This is a power of two, so multiplying by it doesn't round.
-const boost: F64 = 2.0.powi(500)
+// All that the packing needs of a tree's weights.
+data Proportions {
+  // Each leaf's radius as a share of the heaviest's, indexed by id. It's zero for a group.
+  relative_radii: List<F64>,
+  // This is only handed on to the arrangement, for `unit_radius_at`.
+  heaviest_weight: F64,
+}
 
 // The lengths here are in units of their own, and only their proportions matter.
 pub data Arrangement {
   // The heaviest leaf's radius.
   scale: F64,
+  heaviest_weight: F64,
   // The distance between neighbors, and from a group's rim to its outermost members.
   gap: F64,
   // These are indexed by id. Each center is measured from the center of the node's parent. A node
@@ -43,6 +49,12 @@ pub fn Arrangement.padding_at(self, radius: F64) -> F64 {
   @gap * radius / @radius()
 }
 
+// Returns the radius of a leaf of weight 1 once the root has been scaled to this radius. The leaves
+// were packed as shares of the heaviest, so this puts the weights' unit back.
+pub fn Arrangement.unit_radius_at(self, radius: F64) -> F64 {
+  radius / @radius() * @scale / @heaviest_weight.sqrt()
+}
+
 // Returns an arrangement that has this padding, or a little more, when its root is scaled to this
 // radius. If there isn't room for that, it returns the one with the smallest leaves.
 pub fn arrange(tree: Tree, padding: F64, radius: F64) -> Arrangement {
@@ -55,19 +67,20 @@ pub fn arrange(tree: Tree, padding: F64, radius: F64) -> Arrangement {
   claim if padding > 0.0 and result.padding_at(radius) >= padding {
     result.radius() >= min(radius / padding, 1e50) * (1.0 - 0.001) or any larger: F64 {
       larger * (1.0 - 0.001) <= result.scale < larger
-        and not arrange_at(members_by_id(tree), sizes_by_id(tree), larger, 1.0).padding_at(radius)
+        and not arrange_at(members_by_id(tree), proportions_of(tree), larger, 1.0)
+            .padding_at(radius)
           >= padding
     }
   }
 
-  // The last bit of a radius can rearrange a group. So nothing past this line reads a weight, which
-  // would round differently in another unit.
-  (members, sizes) = (members_by_id(tree), sizes_by_id(tree))
-  if padding == 0.0 { return arrange_at(members, sizes, 1.0, 0.0) }
+  // The last bit of a radius can rearrange a group. So the packing works from proportions, and not
+  // from the weights, which would round differently in another unit.
+  (members, proportions) = (members_by_id(tree), proportions_of(tree))
+  if padding == 0.0 { return arrange_at(members, proportions, 1.0, 0.0) }
 
   // Scaling a chart scales its gaps too, so the padding can't be known before the packing is. This
   // fixes the gap at 1, and searches for the scale of leaves that gives the root the right radius.
-  var best = arrange_at(members, sizes, least_leaf_radius, 1.0)
+  var best = arrange_at(members, proportions, least_leaf_radius, 1.0)
   if best.padding_at(radius) < padding { return best }
 
   bare_radius = best.radius()
@@ -75,17 +88,17 @@ pub fn arrange(tree: Tree, padding: F64, radius: F64) -> Arrangement {
   growth = (target - bare_radius) * (1.0 - close_enough / 2.0)
 
   // At the ceiling, the leaves alone would cover all of the root's area.
-  ceiling = target / sizes.sum(size => size * size).sqrt()
+  ceiling = target / proportions.relative_radii.sum(share => share * share).sqrt()
   var low = best.scale, high = ceiling
   var scale = ceiling * growth / target
   for turn in 0..max_guesses + max_halvings {
     invariant identical(low, best.scale)
     invariant if high < ceiling {
-      not arrange_at(members, sizes, high, 1.0).padding_at(radius) >= padding
+      not arrange_at(members, proportions, high, 1.0).padding_at(radius) >= padding
     }
 
     if turn >= max_guesses or not low < scale < high { scale = (low + high) / 2.0 }
-    attempt = arrange_at(members, sizes, scale, 1.0)
+    attempt = arrange_at(members, proportions, scale, 1.0)
     reached = attempt.radius()
     if attempt.padding_at(radius) >= padding {
       best = attempt
@@ -123,40 +136,50 @@ fn members_by_id(tree: Tree) -> List<List<Id>> {
   members
 }
 
-// Returns each leaf's radius as a share of the heaviest's, and zero for a group.
-fn sizes_by_id(tree: Tree) -> List<F64> {
-  claim result.size == tree.nodes.size
+fn proportions_of(tree: Tree) -> Proportions {
+  claim result.relative_radii.size == tree.nodes.size
 
-  heaviest = tree.heaviest_weight()
-  tree.nodes.map(node => if node.kind is :leaf(weight) { size_of(weight, heaviest) } else { 0.0 })
+  heaviest_weight = tree.heaviest_weight()
+  relative_radii = tree.nodes.map(node => {
+    if node.kind is :leaf(weight) { relative_radius(weight, heaviest_weight) } else { 0.0 }
+  })
+
+  Proportions { relative_radii, heaviest_weight }
 }
 
+// A power of two, so that multiplying and dividing by it don't round. It's about as large as it can
+// be: a weight that needs it is under 4, and the largest float is just under 2^1024, so there's
+// room to multiply by it twice.
+const boost: F64 = 2.0.powi(500)
+
 // Dividing is the first step that rounds, and it rounds the true ratio. So weights in the same
-// proportions give the very same size.
-fn size_of(weight: F64, heaviest: F64) -> F64 {
+// proportions give the very same radius.
+fn relative_radius(weight: F64, heaviest: F64) -> F64 {
   ratio = weight / heaviest
   if ratio >= F64.smallest_normal() { return ratio.sqrt() }
 
-  // A ratio can be too small for a float when its square root isn't.
+  // A ratio can be too small for a float when its square root isn't. Boosting it twice brings it
+  // into range, and leaves one boost in its square root to divide out.
   (weight * boost * boost / heaviest).sqrt() / boost
 }
 
-fn arrange_at(members: [List<Id>], sizes: [F64], scale: F64, gap: F64) -> Arrangement {
-  proved require members.size == sizes.size, sizes.size > 0
+fn arrange_at(members: [List<Id>], proportions: Proportions, scale: F64, gap: F64) -> Arrangement {
+  proved require members.size == proportions.relative_radii.size, members.size > 0
   proved require every group in members {
-    every id in group { id < sizes.size }
+    every id in group { id < members.size }
   }
 
-  claim result.circles.size == sizes.size
+  claim result.circles.size == members.size
 
-  var circles = sizes.map(size => Circle { x: 0.0, y: 0.0, radius: scale * size })
+  var circles =
+    proportions.relative_radii.map(share => Circle { x: 0.0, y: 0.0, radius: scale * share })
 
   // Children come after their parents, so going backward sizes them first.
   for id, group in reverse members {
     if not group.is_empty() { circles[id].radius = pack_group(edit circles, group, gap) }
   }
 
-  Arrangement { scale, gap, circles }
+  Arrangement { scale, heaviest_weight: proportions.heaviest_weight, gap, circles }
 }
 
 // Sets the members' centers, and returns the radius of their group.
