@@ -1,5 +1,6 @@
 import random
 import ./enclosure { enclose }
+import ./helpers { gap_between }
 
 type Mix = equal | uniform | long_tail | few_sizes | giants_and_specks | many_magnitudes
 
@@ -33,10 +34,10 @@ test "no two circles overlap, and each touches two others" (mix: Mix, extra: u8,
 
   size = enclose(circles).radius
   for i, circle in circles {
-    expect circles[..i].all(other => other.gap_to(circle) >= -2e-13 * size)
+    expect circles[..i].all(other => gap_between(other, circle) >= -2e-13 * size)
 
     // The count includes the circle itself.
-    expect circles.count(other => other.gap_to(circle) <= 3e-10 * size) >= 3
+    expect circles.count(other => gap_between(other, circle) <= 3e-10 * size) >= 3
   }
 }
 
@@ -71,7 +72,7 @@ fn Front.block(edit self, link: Link) -> Circle {
 
 fn expect_apart(circles: [Circle]) {
   for i, circle in circles {
-    expect circles[..i].all(other => other.gap_to(circle) >= -2e-13)
+    expect circles[..i].all(other => gap_between(other, circle) >= -2e-13)
   }
 }
 

@@ -11,11 +11,6 @@ internal fn Point.distance_to(self, other: Point) -> F64 {
 
 internal fn Circle.center(self) -> Point { Point { x: @x, y: @y } }
 
-// Returns the distance between the two rims, which is negative if the circles overlap.
-internal fn Circle.gap_to(self, other: Circle) -> F64 {
-  @center().distance_to(other.center()) - @radius - other.radius
-}
-
 internal fn Circle.overlaps(self, other: Circle) -> Bool {
   dx = other.x - @x
   dy = other.y - @y

@@ -1,3 +1,5 @@
+import ./helpers { gap_between }
+
 test "a circle is set to the right of the line between the two that it touches" {
   small = Circle { x: 0.0, y: 0.0, radius: 1.0 }
   large = Circle { x: 3.0, y: 0.0, radius: 2.0 }
@@ -13,5 +15,5 @@ test "it touches both, however different the three sizes are" {
   b = Circle { x: a.x + 0.6 * span, y: a.y + 0.8 * span, radius: b_radius }
 
   placed = touching_both(a, b, radius)
-  expect placed.gap_to(a).abs() <= 1e-14 and placed.gap_to(b).abs() <= 1e-14
+  expect gap_between(placed, a).abs() <= 1e-14 and gap_between(placed, b).abs() <= 1e-14
 }

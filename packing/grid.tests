@@ -1,4 +1,5 @@
 import random
+import ./helpers { gap_between }
 
 fn scattered(edit rng: random.Rng, radius: F64) -> Circle {
   Circle { x: 20.0 * rng.float() - 10.0, y: 20.0 * rng.float() - 10.0, radius }
@@ -9,7 +10,7 @@ test "it agrees with a search of every circle" (seed: u32) {
   for _ in 0..100 {
     radius *= 1.0 - 0.08 * rng.float()
     circle = scattered(edit rng, radius)
-    expect grid.has_overlap(circle) == circles.any(other => other.gap_to(circle) < 0.0)
+    expect grid.has_overlap(circle) == circles.any(other => gap_between(other, circle) < 0.0)
     grid.add(circle)
     circles.push(circle)
   }
