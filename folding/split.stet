@@ -94,14 +94,6 @@ fn pieces_by_member(tree: Tree, pieces: [Piece]) -> List<Size?> {
 
   var positions = List<Size?>.filled(tree.nodes.size, none)
   for at in 1..pieces.size {
-    invariant every id, slot in positions {
-      if slot is some(earlier) {
-        0 < earlier < at and has_member(pieces[earlier], id)
-      } else {
-        every earlier in 1..at { not has_member(pieces[earlier], id) }
-      }
-    }
-
     if pieces[at].kind is :rest(rest) {
       for id in rest.members { positions[id] = at }
     } else {

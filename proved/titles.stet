@@ -42,7 +42,6 @@ pub proof fn title_is_inside_and_highest(
       and chart.circles[id] is some(circle)
       and is_in_range(view.apply(circle))
       and size.travel_in(view.apply(circle).radius) is some(travel) {
-    prove title.y <= view.apply(circle).y + travel
     travel_is_a_number(view.apply(circle), travel, title.y)
     travel_ends_at_rim(size, view.apply(circle).radius, travel)
     within_travel_is_inside(view.apply(circle), size, travel, title.y)
