@@ -14,8 +14,7 @@ pub data Piece { kind: BubbleKind, id: Id, parent: Size?, total: F64 }
 pub data Folding {
   // It's infinite for a split.
   cut_off: F64,
-  // The start comes first, and each group before its members. `fold` and `split` differ in the
-  // rest.
+  // The start comes first, and each group before its members.
   pieces: List<Piece>,
   // For each id, the position of the piece that stands for it.
   stand_ins: List<Size?>,

@@ -45,6 +45,7 @@ fn runs_of(members: [Id]) -> List<List<Id>> {
 fn piece_of(tree: Tree, outline: Outline, run: [Id]) -> Piece {
   claim is_solid_in_start(outline, result)
   claim every id: Id { has_member(result, id) == run.has(id) }
+  claim if result.kind is :rest(rest) { rest.members == run } else { run.size == 1 }
 
   [id] = run else return rest_piece(outline, outline.start, 0, run)
   kind: BubbleKind = if tree.nodes[id].kind is :group { :closed } else { :leaf }

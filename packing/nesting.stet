@@ -30,7 +30,7 @@ data Proportions {
 
 // The lengths here are in units of their own, and only their proportions matter.
 pub data Arrangement {
-  // The heaviest leaf's radius.
+  // The heaviest leaf's radius, and its weight.
   scale: F64,
   heaviest_weight: F64,
   // The distance between neighbors, and from a group's rim to its outermost members.
